@@ -1,0 +1,117 @@
+// The rules of a rotation, on plain values: what each step may change, and when.
+import ./token { Token }
+
+// What the files hold for one token of the map. Callers and receivers are in the map's order.
+pub data Holdings { callers: List<Token>, receivers: List<Receiver> }
+
+pub data Receiver {
+  listed: List<Token>,
+  // What the callers of the map's other tokens present to this same list.
+  needed_by_others: List<Token> = [],
+}
+
+// There are several old tokens if the callers didn't all start with the same one.
+pub data Rotation { old_tokens: List<Token>, new_token: Token } where not old_tokens.has(new_token)
+
+// A change to one file.
+pub type Step = add(receiver: Size) | switch(caller: Size) | withdraw(receiver: Size)
+
+// Why a step would be unsafe.
+pub type Obstacle =
+  | new_token_missing(receiver: Size)
+  | unknown_token(caller: Size)
+  | not_switched(caller: Size)
+  | still_needed(receiver: Size)
+
+pub fn Holdings.has_file_for(self, step: Step) -> Bool {
+  match step {
+    :add(receiver) | :withdraw(receiver) => receiver < @receivers.size
+    :switch(caller) => caller < @callers.size
+  }
+}
+
+// No receiver that accepted a caller before turns it away afterward. That includes the callers of
+// the map's other tokens.
+pub spec fn locks_nobody_out(was: Holdings, now: Holdings) -> Bool {
+  now.callers.size == was.callers.size
+    and now.receivers.size == was.receivers.size
+    and every at, receiver in was.receivers {
+      (every caller, token in was.callers {
+        if receiver.listed.has(token) { now.receivers[at].listed.has(now.callers[caller]) }
+      })
+        and every token in receiver.needed_by_others {
+          if receiver.listed.has(token) { now.receivers[at].listed.has(token) }
+        }
+    }
+}
+
+// Returns what the files should hold after the step. It doesn't rely on the earlier steps having
+// been taken, since anyone may have edited the files since. A step is safe to repeat.
+pub fn Rotation.after(self, step: Step, was: Holdings) -> Holdings {
+  require was.has_file_for(step)
+
+  claim if succeeds { locks_nobody_out(was, result) }
+  claim succeeds == is_ready_for(self, step, was)
+
+  // The step does its job, and every other token stays where it is.
+  claim if succeeds and step is :add(at) { result.receivers[at].listed.has(@new_token) }
+  claim if succeeds and step is :switch(at) { result.callers[at] == @new_token }
+  claim if succeeds and step is :withdraw(at) {
+    every token in @old_tokens { not result.receivers[at].listed.has(token) }
+  }
+
+  claim if succeeds {
+    every at, receiver in was.receivers {
+      every token in receiver.listed {
+        result.receivers[at].listed.has(token) or (step == :withdraw(at) and @old_tokens.has(token))
+      }
+    }
+  }
+
+  var now = copy was
+  match step {
+    :add(receiver) => now.receivers[receiver].listed.push_unique(@new_token)
+    :switch(caller) => {
+      if not @involves(was.callers[caller]) { fail Obstacle.unknown_token(caller) }
+      for at, receiver in was.receivers {
+        if not receiver.listed.has(@new_token) { fail Obstacle.new_token_missing(at) }
+      }
+
+      now.callers[caller] = @new_token
+    }
+    :withdraw(receiver) => {
+      for caller, token in was.callers {
+        if token != @new_token { fail Obstacle.not_switched(caller) }
+      }
+
+      edit list = now.receivers[receiver]
+      if not list.listed.has(@new_token) { fail Obstacle.new_token_missing(receiver) }
+      if list.needs_any(@old_tokens) { fail Obstacle.still_needed(receiver) }
+      list.listed.retain(token => not @old_tokens.has(token))
+    }
+  }
+
+  now
+}
+
+spec fn is_ready_for(rotation: Rotation, step: Step, holdings: Holdings) -> Bool {
+  match step {
+    :add(_) => true
+    :switch(at) => (holdings.callers[at] == rotation.new_token
+        or rotation.old_tokens.has(holdings.callers[at]))
+      and every receiver in holdings.receivers { receiver.listed.has(rotation.new_token) }
+    :withdraw(at) => (every token in holdings.callers { token == rotation.new_token })
+      and holdings.receivers[at].listed.has(rotation.new_token)
+      and every token in holdings.receivers[at].needed_by_others {
+        not rotation.old_tokens.has(token)
+      }
+  }
+}
+
+pub fn Rotation.involves(self, token: Token) -> Bool {
+  token == @new_token or @old_tokens.has(token)
+}
+
+pub fn Receiver.needs_any(self, tokens: [Token]) -> Bool {
+  @needed_by_others.any(token => tokens.has(token))
+}
