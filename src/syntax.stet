@@ -1,0 +1,132 @@
+// Finds and replaces the tokens in a settings file, and leaves its other bytes alone.
+//
+// With a key, they're the value of a `KEY=a,b` line. With none, the file has a token on each line.
+import ./token { Token }
+
+// No message quotes the file, since what it can't make sense of may still be a secret.
+pub table Flaw | message: Str {
+  missing      | "no line sets it"
+  repeated     | "more than one line sets it"
+  bad_value    | "its value isn't a plain token, or a list of them with commas between"
+  bad_line     | "a line is neither a token nor a comment (does the map need a \"key\"?)"
+  not_writable | "the new value wouldn't read back"
+}
+
+pub fn read(contents: [u8], key: Text?) -> List<Token> {
+  some(name) = key else return read_lines(contents)
+  span = find_value(contents, name)
+  value = contents[span.from..span.end]
+  if value.trim().is_empty() { return [] }
+  var tokens = List<Token>()
+  for word in value.split(',') {
+    tokens.push(Token.parse(word.trim()) else fail Flaw.bad_value)
+  }
+
+  tokens
+}
+
+// Returns the contents with these tokens in place of those that `read` finds.
+pub fn write(contents: [u8], key: Text?, tokens: [Token]) -> List<u8> {
+  claim if succeeds { read(result, key) == tokens }
+
+  edited = if key is some(name) {
+    write_value(contents, name, tokens)
+  } else {
+    write_lines(contents, tokens)
+  }
+
+  if read(edited, key) != tokens { fail Flaw.not_writable }
+  edited
+}
+
+// Where a value is, without its quotes.
+data Span { from: Size, end: Size }
+
+const blanks = ascii_set(" \t\r")
+
+fn find_value(contents: [u8], key: Str) -> Span {
+  var found: Span? = none, line_start = 0
+  for line in contents.split('\n') {
+    if value_start(line, key) is some(start) {
+      // Programs disagree about whether the first or the last one counts.
+      if found is not none { fail Flaw.repeated }
+      span = value_span(line, start)
+      found = Span { from: line_start + span.from, end: line_start + span.end }
+    }
+
+    line_start += line.size + 1
+  }
+
+  found else fail Flaw.missing
+}
+
+// Returns the position after the `=`, if this line sets the key.
+fn value_start(line: [u8], key: Str) -> Size? {
+  equals = try line.find('=')
+  name = line[..equals].trim()
+  is_exported = name.words().list() is [first, second] and first == "export" and second == key
+  if name == key or is_exported { equals + 1 } else { none }
+}
+
+fn value_span(line: [u8], start: Size) -> Span {
+  from = line.skip(start, blanks)
+  if line.get(from) is some(quote) and quote is '"' | '\'' {
+    end = from + 1 + (line[from + 1..].find(quote) else fail Flaw.bad_value)
+    if not is_blank_or_comment(line[end + 1..]) { fail Flaw.bad_value }
+    return Span { from: from + 1, end }
+  }
+
+  // A # only begins a comment after a blank.
+  var end = start
+  for at in from..line.size {
+    if line[at] == '#' and blanks.has(line[at - 1]) { break }
+    if not blanks.has(line[at]) { end = at + 1 }
+  }
+
+  Span { from: min(from, end), end }
+}
+
+fn write_value(contents: [u8], key: Str, tokens: [Token]) -> List<u8> {
+  span = find_value(contents, key)
+  separator = if contents[span.from..span.end].contains(", ") { ", " } else { "," }
+  value = tokens.map(token => token.expose()).join(separator)
+  concat([contents[..span.from], value, contents[span.end..]])
+}
+
+fn is_blank_or_comment(line: [u8]) -> Bool { line.trim().first() is none | some('#') }
+
+fn read_lines(contents: [u8]) -> List<Token> {
+  var tokens = List<Token>()
+  for line in contents.split('\n') {
+    if is_blank_or_comment(line) { continue }
+    tokens.push(Token.parse(line.trim()) else fail Flaw.bad_line)
+  }
+
+  tokens
+}
+
+// The tokens that stay keep their lines, and new ones go where the last token was.
+fn write_lines(contents: [u8], tokens: [Token]) -> List<u8> {
+  ending = if contents.contains("\r\n") { "\r\n" } else { "\n" }
+  var edited = List<u8>(), kept = 0, insert_at = 0
+  for line in contents.split('\n') {
+    found = Token.parse(line.trim())
+    if found is some(token) and tokens.get(kept) == token {
+      kept += 1
+    } else if found is not none {
+      insert_at = edited.size
+      continue
+    }
+
+    edited.extend(line)
+    edited.push('\n')
+    if found is not none { insert_at = edited.size }
+  }
+
+  added = tokens[kept..].map(token => "{token.expose()}{ending}").join("")
+  var whole = concat([edited[..insert_at], added, edited[insert_at..]])
+
+  // Every line was given an ending above, though the last had none.
+  whole.truncate(whole.size - if whole.ends_with("\r\n") { 2 } else { min(whole.size, 1) })
+  whole
+}

@@ -1,0 +1,77 @@
+import ./helpers { tokens }
+
+fn rewritten(contents: Str, key: Text?, words: Str) -> Text {
+  write(contents, key, tokens(words)).utf8_lossy()
+}
+
+test "a value may be quoted, exported, spaced or followed by a comment" {
+  line = each(
+    "K=a,b",
+    "K=a, b\r\n",
+    "  K = a,b  # the list",
+    "export K='a,b'",
+    "export\tK=\"a, b\" # c",
+    "#K=x\nKK=y\nXK=z\nK=a,b\nL=K=c\n",
+  )
+  expect read(line, "K") == tokens("a b")
+}
+
+test "a list may be empty" { expect read(each("K=", "K=''", "K= # none"), "K") == [] }
+
+test "a setting that could be read in another way is refused" {
+  expect read("L=a", "K") fails :missing
+  expect read("K=a\nexport K=a", "K") fails :repeated
+  value = each("a b", "a,", "a,,b", "\"a", "\"a\"b", "'a','b'", "$OTHER", "[a]", "a#b", "#a", "a\\")
+  expect read("K={value}\n", "K") fails :bad_value
+}
+
+test "only the value is rewritten" {
+  expect rewritten("A=a\r\nexport K = \"a\" # a\r\nB=a", "K", "a b")
+    == "A=a\r\nexport K = \"a,b\" # a\r\nB=a"
+  expect rewritten("K=a, b\n", "K", "a b c") == "K=a, b, c\n"
+  expect rewritten("K= # none\n", "K", "a") == "K=a # none\n"
+  expect write(concat([[0xe9], "\nK=a"]), "K", tokens("b")) == concat([[0xe9], "\nK=b"])
+}
+
+test "a file of tokens keeps its comments and its line endings" {
+  expect read("# web\na\n\n  b \r\n", none) == tokens("a b")
+  expect rewritten("a", none, "b") == "b"
+  expect rewritten("a\n", none, "b") == "b\n"
+  expect rewritten("a", none, "a b") == "a\nb"
+  expect rewritten("a\r\n", none, "a b") == "a\r\nb\r\n"
+  expect rewritten("# one\na\n# two\nb\n# end\n", none, "b c") == "# one\n# two\nb\nc\n# end\n"
+}
+
+test "a file of settings isn't taken for a file of tokens" {
+  expect read("K=a\n", none) fails :bad_line
+}
+
+// Files are built from these pieces, so that many of them are nearly valid.
+table Piece | text: Str {
+  key       | "K="
+  other_key | "L="
+  token     | "a"
+  second    | "b"
+  comma     | ","
+  quote     | "\""
+  blank     | " "
+  comment   | "#"
+  line_feed | "\n"
+  crlf      | "\r\n"
+}
+
+test "what can be read can be written, and no other line changes" (pieces: List<Piece>) {
+  contents = pieces.map(piece => piece.text).join("")
+  key: Text? = each(some("K"), none)
+  listed = read(contents, key) catch _ { return }
+  edited = write(contents, key, listed.filter(token => not tokens("a").has(token)) + tokens("c"))
+  expect other_lines(edited.utf8_lossy(), key) == other_lines(contents, key)
+}
+
+fn other_lines(contents: Str, key: Text?) -> List<Text> {
+  contents.lines().map(line => "{line}").filter(line => if key is none {
+    line.trim().starts_with("#")
+  } else {
+    not line.trim().starts_with("K=")
+  })
+}
