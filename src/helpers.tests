@@ -4,3 +4,21 @@ import ./token { Token }
 pub fn tokens(words: Str) -> List<Token> { words.words().map(word => one_token(word)) }
 
 pub fn one_token(word: Str) -> Token { Token.parse(word) else panic("not a token") }
+
+// A map's entry for a token. A service is written `file` or `file:KEY`, and its reload check is
+// `reload file`.
+pub fn entry(name: Str, callers: Str, receivers: Str) -> Text {
+  "\"{name}\": \{\"callers\": [{services(callers)}], \"receivers\": [{services(receivers)}]}"
+}
+
+fn services(words: Str) -> Text {
+  words.words()
+    .map(word => {
+      (file, key) = word.cut(':')
+      key_member = if key is some(name) { "\"key\": \"{name}\", " } else { "" }
+      "\{\"file\": \"{file}\", {key_member}\"reload\": [\"reload\", \"{file}\"]}"
+    })
+    .join(", ")
+}
+
+pub fn map_of(entries: [Text]) -> Text { "\{\"tokens\": \{{entries.join(", ")}}}" }

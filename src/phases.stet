@@ -30,6 +30,26 @@ pub fn Holdings.has_file_for(self, step: Step) -> Bool {
   }
 }
 
+// Each caller and receiver where the receiver doesn't list the caller's token.
+pub fn Holdings.lockouts(self) -> List<(Size, Size)> {
+  claim result.is_empty() == accepts_everyone(self)
+
+  var pairs = List<(Size, Size)>()
+  for caller, token in @callers {
+    for at, receiver in @receivers {
+      if not receiver.listed.has(token) { pairs.push((caller, at)) }
+    }
+  }
+
+  pairs
+}
+
+pub spec fn accepts_everyone(holdings: Holdings) -> Bool {
+  every token in holdings.callers {
+    every receiver in holdings.receivers { receiver.listed.has(token) }
+  }
+}
+
 // No receiver that accepted a caller before turns it away afterward. That includes the callers of
 // the map's other tokens.
 pub spec fn locks_nobody_out(was: Holdings, now: Holdings) -> Bool {
@@ -51,6 +71,7 @@ pub fn Rotation.after(self, step: Step, was: Holdings) -> Holdings {
   require was.has_file_for(step)
 
   claim if succeeds { locks_nobody_out(was, result) }
+  claim if succeeds and accepts_everyone(was) { accepts_everyone(result) }
   claim succeeds == is_ready_for(self, step, was)
 
   // The step does its job, and every other token stays where it is.

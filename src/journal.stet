@@ -1,0 +1,84 @@
+// Remembers which tokens an unfinished rotation is replacing, which the settings files can't say.
+// It doesn't record progress, so it can never disagree with them about that.
+//
+// Each token has a file in a private folder beside the map, for as long as its rotation lasts.
+import file_details
+import io
+import json { Json }
+import unix
+import ./phases { Rotation }
+import ./problem { Problem }
+import ./token { Token }
+import ./token_map { TokenMap }
+
+data Entry { old_tokens: List<Text>, new_token: Text }
+Entry is Json { is_saved = true }
+
+// No other command can change the rotations of this map while a Journal exists. The system releases
+// the lock however the process ends.
+pub type Journal { folder: Path, lock: io.Lock }
+
+// Long enough to outlast a status command.
+const lock_wait = 2s
+
+const group_and_others = 0o077
+
+fn folder_of(map: TokenMap) -> Path { "{map.file}.rotations" }
+
+pub fn open_to_edit(map: TokenMap) -> Journal {
+  folder = folder_of(map)
+  {
+    if not io.exists(folder) { io.make_private_folders(folder) }
+    check_private(folder)
+
+    // An earlier run may have been killed before it made the folder durable.
+    io.sync_parent(folder)
+    Journal { folder, lock: io.lock("{folder}/", lock_wait) }
+  } catch io.Error(e) {
+    fail if e.reason is :busy { busy() } else { Problem.of(e) }
+  }
+}
+
+fn busy() -> Problem { Problem { message: "another retoken is using this map" } }
+
+// Whoever could write here could choose the new token.
+fn check_private(folder: Path) {
+  metadata = file_details.metadata(folder, false) else fail io.error(folder, :missing)
+  if metadata.kind is not :folder
+      or metadata.user != Process.user()
+      or (metadata.mode & group_and_others) != 0 {
+    fail Problem { message: "{folder.display()} has to be a folder that only this user can open" }
+  }
+}
+
+pub fn Journal.unfinished(self, name: Str) -> Rotation? {
+  path: Path = "{@folder}/{name}"
+  contents = io.read(path) catch e {
+    if e.reason is :missing { return none }
+    fail Problem.of(e)
+  }
+
+  decode(contents) else fail Problem { message: "{path.display()} is damaged" }
+}
+
+// The decoder's own message is dropped, in case it quotes a token.
+fn decode(contents: [u8]) -> Rotation? {
+  entry = json.decode_saved<Entry>(contents) catch _ { return none }
+  new_token = try Token.parse(entry.new_token)
+  var old_tokens = List<Token>()
+  for word in entry.old_tokens { old_tokens.push(try Token.parse(word)) }
+  if old_tokens.has(new_token) { none } else { Rotation { old_tokens, new_token } }
+}
+
+pub fn Journal.record(self, name: Str, rotation: Rotation) {
+  entry = Entry {
+    old_tokens: rotation.old_tokens.map(token => token.expose()),
+    new_token: rotation.new_token.expose(),
+  }
+
+  io.save_private("{@folder}/{name}", json.encode(entry)) catch e { fail Problem.of(e) }
+}
+
+pub fn Journal.forget(self, name: Str) {
+  io.remove("{@folder}/{name}") catch e { fail Problem.of(e) }
+}

@@ -1,0 +1,58 @@
+import server/scenarios { main_host }
+import ./helpers { one_token, tokens }
+
+with scenarios
+
+fn on_machine(work: fn(TokenMap) fails Problem | io.Error) {
+  scenarios.run(() => 0, autostart: false, () => main_host().run_function(() => {
+    work(TokenMap { file: "map.json", folder: ".", groups: [] }) catch e { panic("{e}") }
+  }))
+}
+
+test "a rotation is remembered until it's forgotten, in a private file" {
+  on_machine(map => {
+    rotation = Rotation { old_tokens: tokens("a b"), new_token: one_token("c") }
+    open_to_edit(map).record("billing", rotation)
+    expect file_details.metadata("map.json.rotations/billing", false)?.mode == 0o600
+
+    journal = open_to_edit(map)
+    expect journal.unfinished("billing") == rotation and journal.unfinished("audit") is none
+    journal.forget("billing")
+    expect journal.unfinished("billing") is none
+  })
+}
+
+test "a damaged entry is neither quoted nor taken for a missing one" {
+  on_machine(map => {
+    journal = open_to_edit(map)
+    io.save(
+      "map.json.rotations/billing",
+      each("", "secret", `{"old_tokens":["a"],"new_token":"a"}`),
+    )
+    expect journal.unfinished("billing") fails Problem {
+      message: "map.json.rotations/billing is damaged",
+    }
+  })
+}
+
+test "only one command at a time has the journal" {
+  on_machine(map => {
+    _first = open_to_edit(map)
+    expect open_to_edit(map) fails Problem { message: "another retoken is using this map" }
+  })
+}
+
+test "a folder that others can use is refused" {
+  on_machine(map => {
+    _ = open_to_edit(map)
+    if each(true, false) {
+      file_details.chmod("map.json.rotations", 0o770)
+    } else {
+      file_details.chown("map.json.rotations", 4321, none)
+    }
+
+    expect open_to_edit(map) fails Problem {
+      message: "map.json.rotations has to be a folder that only this user can open",
+    }
+  })
+}

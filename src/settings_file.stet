@@ -1,0 +1,56 @@
+// A service's settings file on the disk.
+import file_changes
+import file_details
+import io
+import ./problem { Problem }
+import ./syntax
+import ./token { Token }
+import ./token_map { Service }
+
+// A file as it was when it was read.
+pub type SettingsFile {
+  pub readonly service: Service,
+  pub readonly tokens: List<Token>,
+  snapshot: file_changes.Snapshot,
+}
+
+const others_read_or_write = 0o006
+
+pub fn read(service: Service) -> SettingsFile {
+  path = service.place.path()
+  {
+    metadata = file_details.metadata(path, false) else fail io.error(path, :missing)
+    if metadata.kind is not :file { fail problem(service, "it isn't a regular file") }
+
+    // A save's temporary file gets these same permissions.
+    if (metadata.mode & others_read_or_write) != 0 {
+      fail problem(service, "every user may read or write it (try chmod o-rw)")
+    }
+
+    if metadata.links > 1 {
+      fail problem(service, "it has another hard link, which a save would leave with the old token")
+    }
+
+    snapshot = file_changes.snapshot(path)
+    contents = snapshot.bytes else fail io.error(path, :missing)
+    SettingsFile { service, tokens: syntax.read(contents, service.place.key), snapshot }
+  } catch e {
+    fail match e {
+      io.Error(error) => problem(service, "{error.reason}")
+      syntax.Flaw(flaw) => problem(service, flaw.message)
+      Problem(other) => other
+    }
+  }
+}
+
+// The token in a caller's file.
+pub fn SettingsFile.presented(self) -> Token {
+  [token] =
+    @tokens else fail problem(@service, "a caller should hold one token, and it has {@tokens.size}")
+
+  token
+}
+
+fn problem(service: Service, reason: Str) -> Problem {
+  Problem { message: "{service.label}: {reason}" }
+}

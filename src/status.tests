@@ -1,0 +1,74 @@
+import file_details
+import server/scenarios { CommandResult, main_host, remove_file, run_command, write_file }
+import ./machine { set_mode, with_services }
+
+with scenarios
+
+test "status says that all is well" {
+  with_services(() => {
+    expect run_command("status map.json") == CommandResult {
+      stdout: "billing: every caller is accepted\naudit: every caller is accepted\n",
+    }
+  })
+}
+
+test "status names each receiver that would turn a caller away" {
+  with_services(() => {
+    write_file("cron", "stray-secret\n")
+    expect run_command("status map.json") == CommandResult {
+      exit_code: 1,
+      stdout: "billing: db doesn't list the token in cron\naudit: every caller is accepted\n",
+    }
+  })
+}
+
+fn expect_problem(message: Str) {
+  expect run_command("status map.json") == CommandResult {
+    exit_code: 1,
+    stdout: "audit: every caller is accepted\n",
+    stderr: "retoken: billing: {message}\n",
+  }
+}
+
+test "a file that can't be used is named, and doesn't hide the other tokens" {
+  with_services(() => {
+    remove_file("db")
+    expect_problem("db: no such file or folder")
+    write_file("db", "TOKENS=old-secret\n")
+    set_mode("db", 0o600)
+    expect_problem(`db: a line is neither a token nor a comment (does the map need a "key"?)`)
+  })
+}
+
+test "a caller that can't be read also holds up the tokens that share a list with it" {
+  with_services(() => {
+    write_file("cron", "old-secret\nstray-secret\n")
+    message = "cron: a caller should hold one token, and it has 2"
+    expect run_command("status map.json") == CommandResult {
+      exit_code: 1,
+      stderr: "retoken: billing: {message}\nretoken: audit: {message}\n",
+    }
+  })
+}
+
+test "a file that every user may read or write is refused" {
+  with_services(() => {
+    set_mode("db", each(0o644, 0o602))
+    expect_problem("db: every user may read or write it (try chmod o-rw)")
+  })
+}
+
+test "a file with a second hard link is refused" {
+  with_services(() => {
+    main_host()
+      .run_function(() => file_details.make_hard_link("db", "db2") catch e { panic("{e}") })
+    expect_problem("db: it has another hard link, which a save would leave with the old token")
+  })
+}
+
+test "a map that can't be read exits with 2" {
+  with_services(() => {
+    expect run_command("status other.json")
+      == CommandResult { exit_code: 2, stderr: "retoken: other.json: no such file or folder\n" }
+  })
+}

@@ -1,0 +1,109 @@
+// The operator's map of which files present or accept each token.
+import io
+import json { Json }
+import system
+import ./problem { Problem }
+
+// The map as it's written.
+data Written is Json { tokens: Map<Text, WrittenToken> }
+data WrittenToken is Json { callers: WrittenServices, receivers: WrittenServices }
+data WrittenService is Json { file: Word, key: Word?, reload: CommandLine }
+type WrittenServices = List<WrittenService> where it.size > 0, "can't be empty"
+type Word = Text where it.size > 0, "can't be empty"
+pub type CommandLine = List<Text> where it.size > 0, "needs a program"
+
+// Where tokens are kept. `file` has its links resolved, so two spellings of a path compare equal.
+pub data Place { file: Text, key: Text? }
+
+// `label` names the place as the map does, for reports.
+pub data Service { label: Text, place: Place, reload: CommandLine }
+
+// The services that share one token.
+pub data Group { name: Text, callers: List<Service>, receivers: List<Service> }
+
+// `file` and `folder` are absolute, and have their links resolved.
+pub data TokenMap { file: Path, folder: Path, groups: List<Group> }
+
+pub fn Place.path(self) -> Path { system.any_path(@file) }
+
+pub fn load(path: Path) -> TokenMap {
+  file = io.real_path(path) catch e { fail Problem.of(e) }
+  contents = io.read(path) catch e { fail Problem.of(e) }
+  written = json.decode_strict<Written>(contents) catch e {
+    reason = if e.path.is_empty() { "{e}" } else { "{e.path}: {e.reason}" }
+    fail Problem { message: "{path.display()}: {reason}" }
+  }
+
+  folder = "{file.cut_last('/').0}/"
+  var groups = List<Group>()
+  for name, entry in written.tokens {
+    if not is_token_name(name) {
+      fail Problem { message: "\"{name}\": a token's name may only have letters, digits, - and _" }
+    }
+
+    groups.push(Group {
+      name,
+      callers: entry.callers.map(service => resolve(service, folder)),
+      receivers: entry.receivers.map(service => resolve(service, folder)),
+    })
+  }
+
+  check_callers(groups)
+  TokenMap { file: system.any_path(file), folder: system.any_path(folder), groups }
+}
+
+// The name is also that of the token's journal file.
+fn is_token_name(name: Str) -> Bool {
+  name.size > 0 and name.bytes.all(byte => byte.is_letter() or byte.is_digit() or byte is '-' | '_')
+}
+
+fn resolve(service: WrittenService, folder: Str) -> Service {
+  spelled = if service.file.starts_with("/") { "{service.file}" } else { "{folder}{service.file}" }
+  file = io.real_path(system.any_path(spelled)) catch e {
+    if e.reason is not :missing { fail Problem.of(e) }
+
+    // That's reported when the file is read, so that it doesn't hold up the map's other tokens.
+    spelled
+  }
+
+  label = if service.key is some(key) { "{service.file} ({key})" } else { "{service.file}" }
+  Service { label, place: Place { file, key: service.key }, reload: service.reload }
+}
+
+// Switching a caller mustn't change anything that has another job, behind that job's back.
+fn check_callers(groups: [Group]) {
+  var presents = Map<Place, Text>()
+  for group in groups {
+    for caller in group.callers {
+      first = presents.get_or_insert(caller.place, group.name)
+      if first != group.name {
+        fail Problem { message: "{caller.label} can't present both {first} and {group.name}" }
+      }
+    }
+  }
+
+  for group in groups {
+    if group.receivers.first_where(receiver => presents.has(receiver.place)) is some(receiver) {
+      fail Problem { message: "{receiver.label} can't be both a caller and a receiver" }
+    }
+  }
+}
+
+pub fn TokenMap.group(self, name: Str) -> Group {
+  @groups.first_where(group => group.name == name)
+    else fail Problem { message: "the map has no token with that name. It has: {@names()}" }
+}
+
+fn TokenMap.names(self) -> Text { @groups.map(group => group.name).join(", ") }
+
+// The callers of other tokens that this receiver's list has to go on accepting.
+pub fn TokenMap.other_callers(self, group: Group, receiver: Service) -> List<Service> {
+  var callers = List<Service>()
+  for other in @groups {
+    if other.name != group.name and other.receivers.any(each => each.place == receiver.place) {
+      callers.extend(other.callers)
+    }
+  }
+
+  callers
+}
