@@ -1,0 +1,40 @@
+// Runs a service's reload check.
+import exec
+import ./problem { Problem }
+import ./token_map { Service }
+
+// Returns only if the check exits with 0, which is how a service confirms that it has reloaded.
+pub fn confirm(service: Service, folder: Path, timeout: Duration) {
+  claim if succeeds {
+    any exec.run(_, _, _, _, _, _) returned ended { ended.status is :exited(0) }
+  }
+
+  options = exec.Start {
+    // A check may print the settings, so nothing that it prints can go in a report.
+    output: :discard,
+    error: :discard,
+    folder,
+    // A check that's cut short is killed with all that it started. One that exits by itself may
+    // leave a restarted service running.
+    group: :tree_until_exit,
+  }
+
+  command = exec.any_program(service.reload[0], service.reload[1..])
+  ended = exec.run(command, options, timeout) catch e { fail problem(service, e.result.status) }
+  if ended.status is not :exited(0) { fail problem(service, ended.status) }
+}
+
+fn problem(service: Service, status: exec.ExitStatus) -> Problem {
+  outcome = match status {
+    :exited(code) => "exited with {code}"
+    :killed(signal) => "was killed by signal {signal}"
+    :timed_out => "timed out"
+    :canceled => "was interrupted"
+    :needs_terminal => "needed a terminal"
+    :not_runnable => "isn't a program that can be run"
+    :failed(reason) => "couldn't be run: {reason}"
+    :too_large => panic("the output is discarded")
+  }
+
+  Problem { message: "{service.label}: its reload check {outcome}" }
+}
