@@ -2,9 +2,12 @@ stet 55 sha384:26ddffcae810c9e652173bd82c143449b901fbec22662ef3d37be99e9c436ea6b
 
 // All that this program may access. If its code needs more, stet check says what to add.
 limits src/main.stet
-  // The operator's map may name a file anywhere.
-  may read anything
+  // The operator's map may name any file, and any program as a reload check.
+  may edit anything
+  may run anything
   only src/token_map may use system.any_path
+  only src/reload may use programs, exec.any_program
+  only src/journal, src/settings_file may use files except files.read
   // The modules that can see a token's text can't print.
   only src/journal, src/syntax may use src/token.Token.expose
   only src/main, src/report may use Console

@@ -1,7 +1,8 @@
 // A simulated machine with four services, for the tests that run the real main.
 import file_details
 import io
-import server/scenarios { main_host, write_file }
+import tasks
+import server/scenarios { main_host, read_file, write_file }
 import ./helpers { entry, map_of }
 import ./main
 
@@ -16,13 +17,14 @@ pub const first_files: List<(Text, Text)> = [
 ]
 
 pub fn with_services(scene: fn()) {
-  scenarios.run(main.main, autostart: false, () => {
+  scenarios.run(main.main, autostart: false, other_programs: _ => reload_check(), () => {
     write_file("map.json", map_of([
       entry("billing", "web:TOKEN cron", "api:TOKENS db"),
       entry("audit", "auditor", "api:TOKENS"),
     ]))
     for (name, contents) in first_files {
       write_file(name, contents)
+      write_file("{name}.loaded", contents)
       set_mode(name, 0o640)
     }
 
@@ -35,4 +37,52 @@ pub fn set_mode(name: Str, mode: Int) {
     file_details.chmod("./{name}", mode) catch e { panic("{e}") }
     io.sync("./{name}") catch e { panic("{e}") }
   })
+}
+
+// Stands in for `reload NAME`. NAME.loaded is what the running service has in its memory. The check
+// fails while there's a file NAME.broken, and hangs while there's a NAME.stuck.
+fn reload_check() -> u8 {
+  name = "{Env.args()[0]}"
+  {
+    contents = io.read_text("./{name}")
+    Console.print(contents)
+    io.print_error(contents)
+    if io.exists("./{name}.broken") { return 7 }
+    if io.exists("./{name}.stuck") { _ = tasks.sleep(1h) }
+    io.save("./{name}.loaded", contents)
+    0
+  } catch _ {
+    1
+  }
+}
+
+pub fn text_of(name: Str) -> Text { read_file(name) else panic("{name} is missing") }
+
+// Whether api and db list the tokens of web and cron, and api the auditor's, in both their files
+// and their memories. It doesn't use the program's own parser.
+pub fn everyone_is_accepted() -> Bool {
+  ["", ".loaded"].all(caller_side => ["", ".loaded"].all(receiver_side => {
+    web = text_of("web{caller_side}").trim().trim_prefix("PORT=80\nTOKEN=")
+    cron = text_of("cron{caller_side}").trim()
+    auditor = text_of("auditor{caller_side}").trim()
+    api = text_of("api{receiver_side}").split('"').get(1) else return false
+    db = text_of("db{receiver_side}")
+    [web, cron, auditor].all(token => api.split(',').has(token))
+      and [web, cron].all(token => db.words().has(token))
+  }))
+}
+
+// Expects every file and service to have just the new billing token, and returns it.
+pub fn expect_rotated() -> Text {
+  token = "{text_of("cron").trim()}"
+  expect token.size == 64
+  for side in ["", ".loaded"] {
+    expect text_of("web{side}") == "PORT=80\nTOKEN={token}\n"
+    expect text_of("cron{side}") == "{token}\n"
+    expect text_of("api{side}") == "# Who may call\nTOKENS=\"audit-secret,stray-secret,{token}\"\n"
+    expect text_of("db{side}") == "{token}\n"
+  }
+
+  expect read_file("map.json.rotations/billing") is none
+  token
 }

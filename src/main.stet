@@ -1,27 +1,53 @@
+// retoken rotate MAP NAME [--timeout DURATION]
 // retoken status MAP
 import cli
+import ./journal
 import ./report
+import ./rotate
 import ./status
-import ./token_map
+import ./token_map { TokenMap }
 
 // Rotates the access tokens that local services share.
 data Options { command: Command }
 
 type Command =
-  | status(map: cli.File)  // say whether every caller is accepted
+  | rotate(map: cli.File, name: Text, RotateOptions)  // replace a token, or finish replacing it
+  | status(map: cli.File)                             // say whether every caller is accepted
+
+data RotateOptions {
+  timeout: Timeout?,  // the time limit for each reload check, such as 30s
+}
+
+type Timeout = Duration where it > 0s, "has to be more than 0s"
 
 Options is cli.Cli { command as "COMMAND" }
+RotateOptions is cli.Cli { timeout as "--timeout DURATION" }
 
 const needs_attention: u8 = 1
 const bad_usage: u8 = 2
 
-fn main() -> u8 {
-  options = cli.read<Options>("retoken") catch e { return cli.report(e) }
-  :status(file) = options.command
-  map = token_map.load(file.path()) catch e {
-    report.failure(e)
-    return bad_usage
+fn rotate_token(map: TokenMap, name: Str, timeout: Duration) -> u8 {
+  group = map.group(name)
+  rotate.run(map, group, journal.open_to_edit(map), timeout) catch problem {
+    report.failure_of(group.name, problem)
+    return needs_attention
   }
 
-  if status.show(map) { 0 } else { needs_attention }
+  0
+}
+
+fn run(command: Command) -> u8 {
+  match command {
+    :rotate(map, name, options) =>
+      rotate_token(token_map.load(map.path()), name, options.timeout else forever)
+    :status(map) => if status.show(token_map.load(map.path())) { 0 } else { needs_attention }
+  }
+}
+
+fn main() -> u8 {
+  options = cli.read<Options>("retoken") catch e { return cli.report(e) }
+  run(options.command) catch problem {
+    report.failure(problem)
+    bad_usage
+  }
 }

@@ -16,6 +16,13 @@ pub data Rotation { old_tokens: List<Token>, new_token: Token } where not old_to
 // A change to one file.
 pub type Step = add(receiver: Size) | switch(caller: Size) | withdraw(receiver: Size)
 
+pub table Phase | title: Str {
+  adding        | "phase 1 of 3, adding the new token to the receivers"
+  switching     | "phase 2 of 3, switching the callers"
+  withdrawing   | "phase 3 of 3, withdrawing the old token"
+  all_saved     | "the end, with every file saved"
+}
+
 // Why a step would be unsafe.
 pub type Obstacle =
   | new_token_missing(receiver: Size)
@@ -27,6 +34,14 @@ pub fn Holdings.has_file_for(self, step: Step) -> Bool {
   match step {
     :add(receiver) | :withdraw(receiver) => receiver < @receivers.size
     :switch(caller) => caller < @callers.size
+  }
+}
+
+// The tokens in the file that the step changes.
+pub fn Holdings.tokens_for(self, step: Step) -> List<Token> {
+  match step {
+    :add(receiver) | :withdraw(receiver) => @receivers[receiver].listed
+    :switch(caller) => [@callers[caller]]
   }
 }
 
@@ -62,6 +77,31 @@ pub spec fn locks_nobody_out(was: Holdings, now: Holdings) -> Bool {
         and every token in receiver.needed_by_others {
           if receiver.listed.has(token) { now.receivers[at].listed.has(token) }
         }
+    }
+}
+
+// The first phase that the files show to be incomplete. They can't show whether anything reloaded.
+pub fn Rotation.phase(self, holdings: Holdings) -> Phase {
+  claim (result is :all_saved) == is_finished(self, holdings)
+
+  if holdings.receivers.any(receiver => not receiver.listed.has(@new_token)) {
+    :adding
+  } else if holdings.callers.any(token => token != @new_token) {
+    :switching
+  } else if holdings.receivers.any(
+    receiver => receiver.listed.any(token => @old_tokens.has(token))
+  ) {
+    :withdrawing
+  } else {
+    :all_saved
+  }
+}
+
+pub spec fn is_finished(rotation: Rotation, holdings: Holdings) -> Bool {
+  (every token in holdings.callers { token == rotation.new_token })
+    and every receiver in holdings.receivers {
+      receiver.listed.has(rotation.new_token)
+        and every token in rotation.old_tokens { not receiver.listed.has(token) }
     }
 }
 

@@ -51,6 +51,29 @@ pub fn SettingsFile.presented(self) -> Token {
   token
 }
 
+// Makes the file hold these tokens, atomically and durably. Returns false if it already held them.
+// Fails if someone has edited it since it was read.
+pub fn SettingsFile.save(self, tokens: [Token]) -> Bool {
+  path = @service.place.path()
+  {
+    if tokens == @tokens {
+      // An earlier run may have been killed between its rename and its sync.
+      io.sync(path)
+      io.sync_parent(path)
+      return false
+    }
+
+    contents = @snapshot.bytes else panic("a missing file is never read")
+    @snapshot.replace_if_unchanged(path, syntax.write(contents, @service.place.key, tokens))
+    true
+  } catch e {
+    fail match e {
+      io.Error(error) => problem(@service, "it couldn't be saved: {error.reason}")
+      syntax.Flaw(flaw) => problem(@service, flaw.message)
+    }
+  }
+}
+
 fn problem(service: Service, reason: Str) -> Problem {
   Problem { message: "{service.label}: {reason}" }
 }

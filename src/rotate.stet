@@ -1,0 +1,78 @@
+// The rotate command.
+import ./journal { Journal }
+import ./phases { Obstacle, Rotation, Step }
+import ./problem { Problem }
+import ./reload
+import ./report
+import ./survey { Survey }
+import ./token { Token }
+import ./token_map { Group, TokenMap }
+
+data Job { map: TokenMap, group: Group, rotation: Rotation, timeout: Duration }
+
+// Starts a rotation of the group's token or resumes the unfinished one, and takes it to its end.
+pub fn run(map: TokenMap, group: Group, journal: Journal, timeout: Duration) {
+  found = survey.inspect(map, group)
+  rotation = if journal.unfinished(group.name) is some(unfinished) {
+    report.progress(group.name, "resuming at {unfinished.phase(found.holdings).title}")
+    unfinished
+  } else {
+    plan(found)
+  }
+
+  // A resumed rotation is recorded again, since the first run may have ended before its sync.
+  journal.record(group.name, rotation)
+  Job { map, group, rotation, timeout }.take_all_steps()
+
+  if rotation.phase(survey.inspect(map, group).holdings) is not :all_saved {
+    fail Problem { message: "a file was changed back during the rotation" }
+  }
+
+  journal.forget(group.name)
+  report.progress(group.name, "rotated")
+}
+
+fn plan(found: Survey) -> Rotation {
+  // This most likely means that the map is wrong.
+  if found.lockouts().first() is some(lockout) { fail Problem { message: lockout } }
+
+  var old_tokens = List<Token>()
+  for token in found.holdings.callers { old_tokens.push_unique(token) }
+
+  // The last phase would stop at this, so it's better not to begin.
+  if found.holdings.receivers.find_where(receiver => receiver.needs_any(old_tokens)) is some(at) {
+    fail Problem { message: found.explain(:still_needed(at)) }
+  }
+
+  Rotation { old_tokens, new_token: Token.generate() }
+}
+
+// A resumed rotation takes every step too. That saves only the files that still need it, but runs
+// each reload check again, because a saved file doesn't show that its service has reloaded.
+fn Job.take_all_steps(self) {
+  for receiver in 0..@group.receivers.size { @take_step(:add(receiver)) }
+  for caller in 0..@group.callers.size { @take_step(:switch(caller)) }
+  for receiver in 0..@group.receivers.size { @take_step(:withdraw(receiver)) }
+}
+
+fn Job.take_step(self, step: Step) {
+  // A reload check may take minutes, so each step reads all the files afresh.
+  found = survey.inspect(@map, @group)
+  next = @rotation.after(step, found.holdings) catch obstacle {
+    fail Problem { message: found.explain(obstacle) }
+  }
+
+  file = found.file_for(step)
+  was_saved = file.save(next.tokens_for(step))
+  reload.confirm(file.service, @map.folder, @timeout)
+  report.progress(@group.name, "{file.service.label}: {describe(step, was_saved)}, and reloaded")
+}
+
+table describe(step: Step, was_saved: Bool) -> Str {
+  :add(_)      | true  => "new token added"
+  :add(_)      | false => "new token already listed"
+  :switch(_)   | true  => "switched"
+  :switch(_)   | false => "already switched"
+  :withdraw(_) | true  => "old token withdrawn"
+  :withdraw(_) | false => "old token already withdrawn"
+}
