@@ -29,14 +29,36 @@ pub fn open_to_edit(map: TokenMap) -> Journal {
   folder = folder_of(map)
   {
     if not io.exists(folder) { io.make_private_folders(folder) }
-    check_private(folder)
 
     // An earlier run may have been killed before it made the folder durable.
     io.sync_parent(folder)
-    Journal { folder, lock: io.lock("{folder}/", lock_wait) }
+    check_private(folder)
+    Journal { folder, lock: lock(io.Folder.open_to_edit(folder)) }
   } catch io.Error(e) {
-    fail if e.reason is :busy { busy() } else { Problem.of(e) }
+    fail Problem.of(e)
   }
+}
+
+// Runs `look` while no rotation is changing the files. It gets none if the map has no journal yet.
+pub fn while_still<T: Owned>(map: TokenMap, look: fn(read Journal?) -> T) -> T {
+  folder = folder_of(map)
+  {
+    if io.exists(folder) {
+      check_private(folder)
+      return look(Journal { folder, lock: lock(io.Folder.open_to_read(folder), shared: true) })
+    }
+
+    // There's nothing to lock, so make sure afterward that no first rotation began meanwhile.
+    seen = look(none)
+    if io.exists(folder) { fail busy() }
+    seen
+  } catch io.Error(e) {
+    fail Problem.of(e)
+  }
+}
+
+fn lock(folder: io.Folder, shared: Bool = false) -> io.Lock {
+  folder.lock(lock_wait, shared) catch io.Error { reason: :busy, .. } { fail busy() }
 }
 
 fn busy() -> Problem { Problem { message: "another retoken is using this map" } }

@@ -4,15 +4,20 @@ import cli
 import ./journal
 import ./report
 import ./rotate
+import ./settings_file
 import ./status
 import ./token_map { TokenMap }
+
+// The claims in src/rotate.stet can't be bypassed by another way to a settings file.
+claim never uses settings_file.SettingsFile.save except [rotate.Job.take_step]
+claim never uses rotate.Job.take_step except [rotate.Job.take_all_steps]
 
 // Rotates the access tokens that local services share.
 data Options { command: Command }
 
 type Command =
   | rotate(map: cli.File, name: Text, RotateOptions)  // replace a token, or finish replacing it
-  | status(map: cli.File)                             // say whether every caller is accepted
+  | status(map: cli.File)                             // look for lockouts and unfinished rotations
 
 data RotateOptions {
   timeout: Timeout?,  // the time limit for each reload check, such as 30s

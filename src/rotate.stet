@@ -4,14 +4,31 @@ import ./phases { Obstacle, Rotation, Step }
 import ./problem { Problem }
 import ./reload
 import ./report
+import ./settings_file { SettingsFile }
 import ./survey { Survey }
 import ./token { Token }
-import ./token_map { Group, TokenMap }
+import ./token_map { Group, Service, TokenMap }
 
 data Job { map: TokenMap, group: Group, rotation: Rotation, timeout: Duration }
 
 // Starts a rotation of the group's token or resumes the unfinished one, and takes it to its end.
 pub fn run(map: TokenMap, group: Group, journal: Journal, timeout: Duration) {
+  // The tokens are in the journal before any settings file changes.
+  claim before Job.take_all_steps(job) {
+    last Journal.record(_, name, recorded) returned _
+      and name == job.group.name
+      and recorded == job.rotation
+  }
+
+  // They stay there until every step has been taken, and the files show that it's finished.
+  claim before Journal.forget(_, _) {
+    last Job.take_all_steps(job) returned _
+      and last survey.inspect(_, _) returned seen
+      and phases.is_finished(job.rotation, seen.holdings)
+  }
+
+  claim if succeeds { Journal.forget returned _ }
+
   found = survey.inspect(map, group)
   rotation = if journal.unfinished(group.name) is some(unfinished) {
     report.progress(group.name, "resuming at {unfinished.phase(found.holdings).title}")
@@ -50,12 +67,48 @@ fn plan(found: Survey) -> Rotation {
 // A resumed rotation takes every step too. That saves only the files that still need it, but runs
 // each reload check again, because a saved file doesn't show that its service has reloaded.
 fn Job.take_all_steps(self) {
+  // No caller is switched until every receiver has confirmed a reload with the new token.
+  claim before Job.take_step(_, step) {
+    if step is :switch(_) {
+      every at in 0..@group.receivers.size { Job.take_step(step: :add(at)) returned _ }
+    }
+  }
+
+  // No old token is withdrawn until every caller has confirmed a reload with the new one.
+  claim before Job.take_step(_, step) {
+    if step is :withdraw(_) {
+      every at in 0..@group.callers.size { Job.take_step(step: :switch(at)) returned _ }
+    }
+  }
+
+  claim if succeeds {
+    every at in 0..@group.receivers.size { Job.take_step(step: :withdraw(at)) returned _ }
+  }
+
   for receiver in 0..@group.receivers.size { @take_step(:add(receiver)) }
   for caller in 0..@group.callers.size { @take_step(:switch(caller)) }
   for receiver in 0..@group.receivers.size { @take_step(:withdraw(receiver)) }
 }
 
 fn Job.take_step(self, step: Step) {
+  // What's saved locks nobody out, going by what the files held just before.
+  claim before SettingsFile.save(file, tokens) {
+    last survey.inspect(_, _) returned seen
+      and last Rotation.after(rotation, planned_step, _) returned planned
+      and rotation == @rotation
+      and planned_step == step
+      and phases.locks_nobody_out(seen.holdings, planned)
+      and tokens == planned.tokens_for(step)
+      and file.service == service_for(@group, step)
+  }
+
+  // A step only counts once its own service has confirmed a reload, after the save.
+  claim before reload.confirm(service, _, _) {
+    SettingsFile.save returned _ and service == service_for(@group, step)
+  }
+
+  claim if succeeds { reload.confirm returned _ }
+
   // A reload check may take minutes, so each step reads all the files afresh.
   found = survey.inspect(@map, @group)
   next = @rotation.after(step, found.holdings) catch obstacle {
@@ -66,6 +119,13 @@ fn Job.take_step(self, step: Step) {
   was_saved = file.save(next.tokens_for(step))
   reload.confirm(file.service, @map.folder, @timeout)
   report.progress(@group.name, "{file.service.label}: {describe(step, was_saved)}, and reloaded")
+}
+
+spec fn service_for(group: Group, step: Step) -> Service? {
+  match step {
+    :add(receiver) | :withdraw(receiver) => group.receivers.get(receiver)
+    :switch(caller) => group.callers.get(caller)
+  }
 }
 
 table describe(step: Step, was_saved: Bool) -> Str {

@@ -17,6 +17,8 @@ pub type SettingsFile {
 const others_read_or_write = 0o006
 
 pub fn read(service: Service) -> SettingsFile {
+  claim if succeeds { result.service == service }
+
   path = service.place.path()
   {
     metadata = file_details.metadata(path, false) else fail io.error(path, :missing)

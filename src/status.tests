@@ -1,5 +1,7 @@
 import file_details
-import server/scenarios { CommandResult, main_host, remove_file, run_command, write_file }
+import server/scenarios {
+  CommandResult, main_host, remove_file, run_command, start_command, wait, write_file,
+}
 import ./machine { set_mode, with_services }
 
 with scenarios
@@ -70,5 +72,40 @@ test "a map that can't be read exits with 2" {
   with_services(() => {
     expect run_command("status other.json")
       == CommandResult { exit_code: 2, stderr: "retoken: other.json: no such file or folder\n" }
+  })
+}
+
+test "status finds the phase from the files, whatever the last run got to" {
+  with_services(() => {
+    write_file("cron.broken", "")
+    expect run_command("rotate map.json billing").exit_code == 1
+    expect_unfinished("phase 3 of 3, withdrawing the old token")
+    write_file("cron", "old-secret\n")
+    expect_unfinished("phase 2 of 3, switching the callers")
+    write_file("web", "TOKEN=old-secret\n")
+    write_file("db", "old-secret\n")
+    expect_unfinished("phase 1 of 3, adding the new token to the receivers")
+  })
+}
+
+fn expect_unfinished(phase: Str) {
+  expect run_command("status map.json") == CommandResult {
+    exit_code: 1,
+    stdout: """
+      billing: every caller is accepted
+      billing: a rotation stopped at {phase}
+      audit: every caller is accepted
+
+      """,
+  }
+}
+
+test "status doesn't report on files that a rotation is changing" {
+  with_services(() => {
+    write_file("web.stuck", "")
+    _ = start_command("rotate map.json billing")
+    wait(1m)
+    expect run_command("status map.json")
+      == CommandResult { exit_code: 1, stderr: "retoken: another retoken is using this map\n" }
   })
 }

@@ -1,23 +1,37 @@
 // What all of a token's files hold right now.
 import ./phases { Holdings, Obstacle, Receiver, Step }
 import ./settings_file { SettingsFile }
-import ./token_map { Group, TokenMap }
+import ./token_map { Group, Service, TokenMap }
 
 pub data Survey { holdings: Holdings, callers: List<SettingsFile>, receivers: List<SettingsFile> }
 
 pub fn inspect(map: TokenMap, group: Group) -> Survey {
-  callers = group.callers.map(service => settings_file.read(service))
-  receivers = group.receivers.map(service => settings_file.read(service))
+  claim if succeeds {
+    are_files_of(result.callers, group.callers) and are_files_of(result.receivers, group.receivers)
+  }
+
+  callers = read_all(group.callers)
+  receivers = read_all(group.receivers)
   holdings = Holdings {
     callers: callers.map(file => file.presented()),
     receivers: receivers.map(file => Receiver {
       listed: file.tokens,
-      needed_by_others: map.other_callers(group, file.service)
-        .map(service => settings_file.read(service).presented()),
+      needed_by_others: read_all(map.other_callers(group, file.service))
+        .map(other => other.presented()),
     }),
   }
 
   Survey { holdings, callers, receivers }
+}
+
+fn read_all(services: [Service]) -> List<SettingsFile> {
+  claim if succeeds { are_files_of(result, services) }
+
+  services.map(service => settings_file.read(service))
+}
+
+pub spec fn are_files_of(files: [SettingsFile], services: [Service]) -> Bool {
+  files.size == services.size and every at, file in files { file.service == services[at] }
 }
 
 // A line for each receiver that doesn't list a caller's token.
