@@ -41,8 +41,12 @@ pub fn set_mode(name: Str, mode: Int) {
 
 // Stands in for `reload NAME`. NAME.loaded is what the running service has in its memory. The check
 // fails while there's a file NAME.broken, and hangs while there's a NAME.stuck.
+//
+// It follows every save, and is all that changes a service's memory, so it's also where every test
+// looks for a lockout in the middle of a rotation.
 fn reload_check() -> u8 {
   name = "{Env.args()[0]}"
+  expect everyone_is_accepted()
   {
     contents = io.read_text("./{name}")
     Console.print(contents)
@@ -50,6 +54,7 @@ fn reload_check() -> u8 {
     if io.exists("./{name}.broken") { return 7 }
     if io.exists("./{name}.stuck") { _ = tasks.sleep(1h) }
     io.save("./{name}.loaded", contents)
+    expect everyone_is_accepted()
     0
   } catch _ {
     1

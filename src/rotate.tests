@@ -99,9 +99,12 @@ test "a rotation doesn't begin if another token's caller needs the old one" {
 
 test "callers that had different tokens end with the same one, and both old ones go" {
   with_services(() => {
-    write_file("cron", "second\n")
-    write_file("db", "second\nold-secret\n")
-    write_file("api", text_of("api").replace("stray", "second,stray"))
+    for side in ["", ".loaded"] {
+      write_file("cron{side}", "second\n")
+      write_file("db{side}", "second\nold-secret\n")
+      write_file("api{side}", text_of("api{side}").replace("stray", "second,stray"))
+    }
+
     expect run_command(rotate_billing).exit_code == 0
     _ = expect_rotated()
   })

@@ -1,0 +1,141 @@
+// Rotations that are interrupted, or that run while something else uses the files.
+import file_details
+import io
+import sim
+import tasks
+import server/scenarios {
+  CommandResult, kill, main_host, power_loss, read_file, remove_file, run_command, start_command,
+  wait, write_file,
+}
+import ./machine { everyone_is_accepted, expect_rotated, text_of, with_services }
+
+with scenarios
+
+const rotate_billing = "rotate map.json billing"
+
+// More than a whole rotation makes, which "a kill at any file operation" checks.
+const most_operations = 400
+
+fn expect_no_token(result: CommandResult) {
+  printed = result.stdout + result.stderr
+  expect not printed.contains("secret")
+  expect printed.split_in(ascii_set(" \n:,\"=")).all(word => word.size < 64)
+}
+
+// No file that has a token in it may be open to everyone, whether it's finished or not.
+fn expect_private_files() {
+  main_host().run_function(() => {
+    {
+      for found in io.walk(".", _ => true) {
+        if found.stat.kind is not :file or found.stat.size == 0 { continue }
+        if found.name == "map.json" or found.name.contains(".loaded") { continue }
+        expect file_details.metadata(found.path, false)?.mode is some(0o600 | 0o640)
+      }
+    } catch e {
+      panic("{e}")
+    }
+  })
+}
+
+fn finish() {
+  expect everyone_is_accepted()
+  expect run_command(rotate_billing).exit_code == 0
+  _ = expect_rotated()
+}
+
+test "whatever fails, every caller is accepted at every moment, and a restart finishes" {
+  set_time_limit(300s)
+  with_services(() => {
+    result = simulate(() => run_command(rotate_billing))
+    expect_no_token(result)
+    expect_private_files()
+    if result.exit_code == 0 {
+      power_loss()
+      _ = expect_rotated()
+    }
+
+    finish()
+  })
+}
+
+test "a kill at any file operation, and then a power cut in the restart, locks nobody out" {
+  set_time_limit(300s)
+  with_services(() => {
+    operation = each(1..=most_operations)
+    (_, killed) =
+      sim.pause_at_file_operation(operation, 1m, () => run_command(rotate_billing), _ => kill())
+    if operation == most_operations { expect killed is none }
+    expect everyone_is_accepted()
+    expect_private_files()
+
+    // The restart builds on whatever the first run left unsynced.
+    write_file("cron.broken", "")
+    _ = run_command(rotate_billing)
+    power_loss()
+    remove_file("cron.broken")
+    finish()
+  })
+}
+
+test "commands that run at the same time lock nobody out, and lose no edit" {
+  set_time_limit(300s)
+  commands = [rotate_billing, rotate_billing, "rotate map.json audit", "status map.json"]
+  with_services(() => {
+    results =
+      simulate(only: [], () => tasks.map_index(commands.size, at => run_command(commands[at])))
+    for result in results {
+      expect result.exit_code == 0 or result.stderr.ends_with("another retoken is using this map\n")
+    }
+
+    expect results.any(result => result.exit_code == 0)
+    if results[0].exit_code == 0 or results[1].exit_code == 0 {
+      expect not text_of("api").contains("old-secret")
+    }
+
+    expect text_of("api").contains("audit-secret") == (results[2].exit_code != 0)
+  })
+}
+
+// Starts a rotation whose check of this service takes an hour, and makes the edit in that time.
+fn edit_during_reload(service: Str, change: fn()) -> Text {
+  write_file("{service}.stuck", "")
+  process = start_command(rotate_billing)
+  wait(1m)
+  change()
+  remove_file("{service}.stuck")
+  expect process.wait_for_exit(2h) == 1
+  process.stderr()
+}
+
+test "a receiver that's restored from a backup stops the switch" {
+  with_services(() => {
+    expect edit_during_reload("db", () => write_file("db", "old-secret\n"))
+      == "retoken: billing: db no longer lists the new token\n"
+    finish()
+  })
+}
+
+test "a caller that's restored from a backup keeps the old token from being withdrawn" {
+  with_services(() => {
+    expect edit_during_reload("cron", () => write_file("cron", "old-secret\n"))
+      == "retoken: billing: cron no longer has the new token\n"
+    finish()
+  })
+}
+
+test "a rotation isn't called done if the old token has come back" {
+  with_services(() => {
+    write_file("cron.stuck", "")
+    process = start_command(rotate_billing)
+    wait(1m)
+    backup = text_of("api")
+    write_file("db.stuck", "")
+    wait(1h)
+    write_file("api", backup)
+    expect process.wait_for_exit(2h) == 1
+    expect process.stderr() == "retoken: billing: a file was changed back during the rotation\n"
+
+    for name in ["cron.stuck", "db.stuck"] { remove_file(name) }
+    finish()
+  })
+}
