@@ -96,6 +96,21 @@ test "commands that run at the same time lock nobody out, and lose no edit" {
   })
 }
 
+test "a signal stops the reload check, and the rotation with it" {
+  with_services(() => {
+    write_file("web.stuck", "")
+    process = start_command(rotate_billing)
+    wait(1m)
+    process.signal(:term)
+    expect process.wait_for_exit(10s) == 143
+    expect process.stderr() == "retoken: billing: web (TOKEN): its reload check was interrupted\n"
+    expect text_of("cron") == "old-secret\n"
+
+    remove_file("web.stuck")
+    finish()
+  })
+}
+
 // Starts a rotation whose check of this service takes an hour, and makes the edit in that time.
 fn edit_during_reload(service: Str, change: fn()) -> Text {
   write_file("{service}.stuck", "")

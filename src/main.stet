@@ -1,6 +1,7 @@
 // retoken rotate MAP NAME [--timeout DURATION]
 // retoken status MAP
 import cli
+import sockets
 import ./journal
 import ./report
 import ./rotate
@@ -30,6 +31,7 @@ RotateOptions is cli.Cli { timeout as "--timeout DURATION" }
 
 const needs_attention: u8 = 1
 const bad_usage: u8 = 2
+const signal_grace = 5s
 
 fn rotate_token(map: TokenMap, name: Str, timeout: Duration) -> u8 {
   group = map.group(name)
@@ -51,8 +53,16 @@ fn run(command: Command) -> u8 {
 
 fn main() -> u8 {
   options = cli.read<Options>("retoken") catch e { return cli.report(e) }
-  run(options.command) catch problem {
-    report.failure(problem)
-    bad_usage
-  }
+
+  // It's safe to be killed anywhere. A signal is only caught so that a reload check can stop
+  // cleanly, and a save can remove its temporary file.
+  (exit_code, received) = sockets.until_signal([:int, :term, :hup], signal_grace, () => {
+    run(options.command) catch problem {
+      report.failure(problem)
+      bad_usage
+    }
+  })
+
+  if received is some(signal) { Signals.exit_with_signal(signal) }
+  exit_code
 }
