@@ -1,0 +1,54 @@
+#!/bin/sh
+# Reload checks as real processes.
+set -eu
+. "$(dirname "$0")/lib.sh"
+
+is_running() { [ -e "/proc/$1" ] && ! grep -q '^State:.*Z' "/proc/$1/status" 2> /dev/null; }
+
+wait_until() {
+  for _ in $(seq 300); do
+    if eval "$1"; then return; fi
+    sleep 0.1
+  done
+  fail "gave up waiting for: $1"
+}
+
+# A service that a check restarts outlives the rotation, and doesn't inherit its lock.
+make_services 'if [ ! -e pid ]; then sleep 60 & echo $! > pid; fi'
+expect_exit 0 "$PROGRAM" rotate etc/map.json billing
+expect_exit 0 "$PROGRAM" rotate etc/map.json billing
+is_running "$(cat etc/pid)" || fail "the service was killed"
+kill "$(cat etc/pid)"
+
+hang='if [ "$1" = web ] && [ ! -e pid ]; then sleep 60 & echo $! > pid; wait; fi'
+
+# A check that times out is killed with all that it started.
+make_services "$hang"
+expect_exit 1 "$PROGRAM" rotate etc/map.json billing --timeout 3s
+expect_text out 'web.env (TOKEN): its reload check timed out'
+expect_text etc/api.env old-secret
+wait_until '! is_running "$(cat etc/pid)"'
+
+# So is one whose rotation is stopped, and a restart finishes with the same new token.
+for signal in TERM KILL; do
+  make_services "$hang"
+  "$PROGRAM" rotate etc/map.json billing > /dev/null 2>&1 &
+  rotation=$!
+  wait_until '[ -s etc/pid ]'
+  expect_exit 1 "$PROGRAM" rotate etc/map.json billing
+  expect_text out 'another retoken is using this map'
+  kill -s "$signal" "$rotation"
+  wait "$rotation" || true
+  wait_until '! is_running "$(cat etc/pid)"'
+
+  token=$(presented)
+  expect_text etc/api.env "old-secret,$token"
+  expect_exit 0 "$PROGRAM" rotate etc/map.json billing
+  expect_rotated
+  [ "$(presented)" = "$token" ] || fail "the restart made another token"
+done
+
+make_services true
+rm etc/reload
+expect_exit 1 "$PROGRAM" rotate etc/map.json billing
+expect_text out "its reload check couldn't be run: no such file or folder"
