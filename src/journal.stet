@@ -3,6 +3,7 @@
 //
 // Each token has a file in a private folder beside the map, for as long as its rotation lasts.
 import file_details
+import file_trees
 import io
 import json { Json }
 import unix
@@ -40,7 +41,7 @@ pub fn open_to_edit(map: TokenMap) -> Journal {
 }
 
 // Runs `look` while no rotation is changing the files. It gets none if the map has no journal yet.
-pub fn while_still<T: Owned>(map: TokenMap, look: fn(read Journal?) -> T) -> T {
+pub fn while_still<T: Owned>(map: TokenMap, look: fn(read Journal?) -> T fails Problem) -> T {
   folder = folder_of(map)
   {
     if io.exists(folder) {
@@ -71,6 +72,12 @@ fn check_private(folder: Path) {
       or (metadata.mode & group_and_others) != 0 {
     fail Problem { message: "{folder.display()} has to be a folder that only this user can open" }
   }
+}
+
+// The tokens that have an unfinished rotation.
+pub fn Journal.names(self) -> List<Text> {
+  names = io.list_names(@folder) catch e { fail Problem.of(e) }
+  names.filter(name => not file_trees.is_unfinished(name))
 }
 
 pub fn Journal.unfinished(self, name: Str) -> Rotation? {

@@ -8,30 +8,45 @@ import ./token_map { Group, TokenMap }
 
 type Finding = well | needs_attention(lines: List<Text>) | unreadable(Problem)
 
+const all_accepted = "every caller is accepted"
+
 // Reports on each token, and returns whether all is well.
 pub fn show(map: TokenMap) -> Bool {
   claim never uses files except [files.read, io.Folder.lock]
   claim never uses programs
 
-  findings = journal.while_still(map, held => map.groups.map(group => {
-    examine(map, group, held) catch problem { :unreadable(problem) }
-  })) catch problem {
+  findings = journal.while_still(map, held => examine_all(map, held)) catch problem {
     report.failure(problem)
     return false
   }
 
-  for at, group in map.groups {
-    match findings[at] {
-      :well => report.progress(group.name, all_accepted)
-      :needs_attention(lines) => for line in lines { report.progress(group.name, line) }
-      :unreadable(problem) => report.failure_of(group.name, problem)
+  for name, finding in findings {
+    match finding {
+      :well => report.progress(name, all_accepted)
+      :needs_attention(lines) => for line in lines { report.progress(name, line) }
+      :unreadable(problem) => report.failure_of(name, problem)
     }
   }
 
-  findings.all(finding => finding is :well)
+  findings.all((_, finding) => finding is :well)
 }
 
-const all_accepted = "every caller is accepted"
+fn examine_all(map: TokenMap, held: read Journal?) -> Map<Text, Finding> {
+  var findings = Map<Text, Finding>()
+  for group in map.groups {
+    findings[group.name] = examine(map, group, held) catch problem { :unreadable(problem) }
+  }
+
+  // If a token was renamed in the middle of a rotation, its old value may still be accepted.
+  if held is some(opened) {
+    for name in opened.names() {
+      if findings.has(name) { continue }
+      findings[name] = :needs_attention(["a rotation stopped, and the map no longer has this name"])
+    }
+  }
+
+  findings
+}
 
 fn examine(map: TokenMap, group: Group, held: read Journal?) -> Finding {
   found = survey.inspect(map, group)

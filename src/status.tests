@@ -109,3 +109,16 @@ test "status doesn't report on files that a rotation is changing" {
       == CommandResult { exit_code: 1, stderr: "retoken: another retoken is using this map\n" }
   })
 }
+
+test "status notices a rotation whose token has been renamed" {
+  with_services(() => {
+    write_file("cron.broken", "")
+    expect run_command("rotate map.json billing").exit_code == 1
+    write_file("map.json", machine.text_of("map.json").replace("billing", "pay"))
+    result = run_command("status map.json")
+    expect result.exit_code == 1
+    expect result.stdout.ends_with(
+      "billing: a rotation stopped, and the map no longer has this name\n"
+    )
+  })
+}
