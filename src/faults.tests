@@ -154,3 +154,19 @@ test "a rotation isn't called done if the old token has come back" {
     finish()
   })
 }
+
+test "status raises no false alarm if a map's first rotation overtakes it" {
+  with_services(() => {
+    operation = each(1..=60)
+    (status, rotation) = sim.pause_at_file_operation(
+      operation,
+      1m,
+      () => run_command("status map.json"),
+      _ => run_command(rotate_billing),
+    )
+    if operation == 60 { expect rotation is none }
+    expect status.exit_code == 0
+      or status
+        == CommandResult { exit_code: 1, stderr: "retoken: another retoken is using this map\n" }
+  })
+}

@@ -1,4 +1,5 @@
 import server/scenarios { CommandResult, read_file, remove_file, run_command, write_file }
+import ./helpers { entry, map_of }
 import ./machine { everyone_is_accepted, expect_rotated, first_files, text_of, with_services }
 
 with scenarios
@@ -116,5 +117,18 @@ test "a name that isn't in the map isn't repeated, in case it's a token" {
       exit_code: 2,
       stderr: "retoken: the map has no token with that name. It has: billing, audit\n",
     }
+  })
+}
+
+test "one file may present and accept a token, and two services may share a file" {
+  with_services(() => {
+    write_file("peer", "MINE=old-secret\nTHEIRS=old-secret\n")
+    machine.set_mode("peer", 0o600)
+    write_file("map.json", map_of([
+      entry("billing", "web:TOKEN cron peer:MINE cron", "api:TOKENS db peer:THEIRS db"),
+    ]))
+    expect run_command(rotate_billing).exit_code == 0
+    token = expect_rotated()
+    expect text_of("peer") == "MINE={token}\nTHEIRS={token}\n"
   })
 }
