@@ -39,6 +39,9 @@ pub fn Holdings.has_file_for(self, step: Step) -> Bool {
 
 // The tokens in the file that the step changes.
 pub fn Holdings.tokens_for(self, step: Step) -> List<Token> {
+  claim if step is :add(at) | :withdraw(at) { result == @receivers[at].listed }
+  claim if step is :switch(at) { result == [@callers[at]] }
+
   match step {
     :add(receiver) | :withdraw(receiver) => @receivers[receiver].listed
     :switch(caller) => [@callers[caller]]
