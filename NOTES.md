@@ -12,3 +12,16 @@
 4. A restart goes by what the files hold, and finishes the same rotation. It's only called done when no receiver lists an old token.
 5. Tokens never appear in reports, or in temporary files that others can read.
 6. The rest of a settings file is left alone: its other settings, other callers' tokens, comments, owner and permissions.
+
+## Other rules
+- A rotation doesn't begin if a caller is already locked out, or if another token's caller presents the same value to one of its lists.
+- The old tokens are whatever the callers present when a rotation begins. Any other token in a list stays.
+- A rotation stops at a caller that has neither an old token nor the new one. To go on, put the old one back. Removing MAP.rotations/NAME abandons the rotation, and the tokens that no caller then presents have to be withdrawn by hand.
+- `rotate` finishes an unfinished rotation in place of starting one, however long ago that began.
+- A file that can't be used holds up its own token. If it's a caller's, it also holds up the tokens that share a list with that one.
+- One setting can't present two tokens, or both present and accept. Services may share a file, and tokens may share a list.
+- A token is printable ASCII without spaces, quotes, backticks, commas, `#`, `$`, `\`, brackets or braces, and has `=` only at its end. A key that's set twice is refused.
+- A token's name has only letters, digits, `-` and `_`.
+- One rotation of a map runs at a time. Another command waits 2 seconds for it, and then exits with 1.
+- A reload check has no time limit without `--timeout`. One that's cut short is killed with all that it started, and one that exits may leave a service running.
+- MAP.rotations is refused unless it's a folder that only the running user can open.
