@@ -132,6 +132,20 @@ pub fn Rotation.after(self, step: Step, was: Holdings) -> Holdings {
     }
   }
 
+  // Nobody else is let in: a list gains only the new token, and only at its own add step.
+  claim if succeeds {
+    every at, receiver in result.receivers {
+      every token in receiver.listed {
+        was.receivers[at].listed.has(token) or (step == :add(at) and token == @new_token)
+      }
+    }
+  }
+
+  // A caller keeps its token until its own switch.
+  claim if succeeds {
+    every at, token in was.callers { result.callers[at] == token or step == :switch(at) }
+  }
+
   var now = copy was
   match step {
     :add(receiver) => now.receivers[receiver].listed.push_unique(@new_token)

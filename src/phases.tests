@@ -19,6 +19,11 @@ test "the three steps replace the old token, and leave the others" {
   expect rotation().after(:withdraw(0), switched) == holdings("new", ["other new"])
 }
 
+test "a list that has been emptied gets the new token, and none from another list" {
+  expect rotation().after(:add(1), holdings("old", ["other old new", ""]))
+    == holdings("old", ["other old new", "new"])
+}
+
 test "repeating a step changes nothing" {
   done = holdings("new", ["new"])
   expect rotation().after(each(Step.add(0), Step.switch(0), Step.withdraw(0)), done) == done
