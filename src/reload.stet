@@ -9,6 +9,22 @@ pub fn confirm(service: Service, folder: Path, timeout: Duration) {
     any exec.run(_, _, _, _, _, _) returned ended { ended.status is :exited(0) }
   }
 
+  // What's run is the service's whole command, in the given folder. If no program could be given
+  // those words, as when one has a NUL, exec leaves the command empty and never starts it.
+  claim before exec.run(command, options, limit, _, _, _) {
+    (command.words() == service.reload or command.words().is_empty())
+      and options.folder == folder
+      and limit == timeout
+  }
+
+  // Nothing that it prints gets out.
+  claim before exec.run(_, options, _, _, _, _) {
+    options.output is :discard and options.error is :discard
+  }
+
+  claim exec.run.calls.size <= 1
+  claim never uses programs except [exec.run]
+
   options = exec.Start {
     // A check may print the settings, so nothing that it prints can go in a report.
     output: :discard,

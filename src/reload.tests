@@ -1,21 +1,21 @@
 import exec { FakeExec, FakeStreams, Script, Scripts }
-import ./token_map { Place }
+import ./token_map { CommandLine, Place }
 
 with Exec, Scripts = FakeExec.new(), Net = FakeStreams.new()
 
-fn outcome(script: Script) -> Text {
+const command: CommandLine = ["reload", "a b", "-c", "", "$X;*", "a b", "last"]
+
+fn outcome(script: Script, reload: CommandLine = command) -> Text {
   Exec.register("reload", script)
   place = Place { file: "/etc/api", key: none }
-  confirm(Service { label: "api", place, reload: ["reload", "a b", "-c"] }, "/etc", 1m) catch e {
-    return e.message
-  }
+  confirm(Service { label: "api", place, reload }, "/etc", 1m) catch e { return e.message }
 
   "confirmed"
 }
 
 test "a check that exits with 0 confirms, and gets its arguments as they're written" {
   expect outcome(Script { steps: [:sleep(59s)] }) == "confirmed"
-  expect Exec.calls == [["reload", "a b", "-c"]]
+  expect Exec.calls == [command]
 }
 
 test "a failed check's output isn't repeated" {
@@ -31,4 +31,10 @@ test "a check that hangs doesn't confirm" {
 test "a check that can't start doesn't confirm" {
   expect outcome(Script { runnable: false })
     == "api: its reload check isn't a program that can be run"
+}
+
+test "a command that can't be passed on whole isn't run in part" {
+  reload: CommandLine = each(["reload", "a\0b"], ["", "reload"])
+  expect outcome(Script {}, reload) == "api: its reload check isn't a program that can be run"
+  expect Exec.calls == []
 }

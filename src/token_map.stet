@@ -27,6 +27,11 @@ pub data TokenMap { file: Path, folder: Path, groups: List<Group> }
 pub fn Place.path(self) -> Path { system.any_path(@file) }
 
 pub fn load(path: Path) -> TokenMap {
+  // Every service that the map names is there, in its role, with its key and its whole command.
+  claim if succeeds {
+    any json.decode_strict<Written>(_, _, _) returned written { has_all_of(result.groups, written) }
+  }
+
   file = io.real_path(path) catch e { fail Problem.of(e) }
   contents = io.read(path) catch e { fail Problem.of(e) }
   written = json.decode_strict<Written>(contents) catch e {
@@ -35,21 +40,45 @@ pub fn load(path: Path) -> TokenMap {
   }
 
   folder = "{file.cut_last('/').0}/"
-  var groups = List<Group>()
-  for name, entry in written.tokens {
-    if not is_token_name(name) {
-      fail Problem { message: "\"{name}\": a token's name may only have letters, digits, - and _" }
-    }
-
-    groups.push(Group {
-      name,
-      callers: entry.callers.map(service => resolve(service, folder)),
-      receivers: entry.receivers.map(service => resolve(service, folder)),
-    })
-  }
-
+  groups = written.tokens.entry_list().map(entry => resolve_group(entry.key, entry.value, folder))
+  prove has_all_of(groups, written)
   check_callers(groups)
   TokenMap { file: system.any_path(file), folder: system.any_path(folder), groups }
+}
+
+fn resolve_group(name: Str, entry: WrittenToken, folder: Str) -> Group {
+  claim if succeeds { is_group_for(result, name, entry) }
+
+  if not is_token_name(name) {
+    fail Problem { message: "\"{name}\": a token's name may only have letters, digits, - and _" }
+  }
+
+  Group {
+    name,
+    callers: entry.callers.map(service => resolve(service, folder)),
+    receivers: entry.receivers.map(service => resolve(service, folder)),
+  }
+}
+
+spec fn has_all_of(groups: [Group], written: Written) -> Bool {
+  groups.size == written.tokens.size and every at, entry in written.tokens.entry_list() {
+    is_group_for(groups[at], entry.key, entry.value)
+  }
+}
+
+spec fn is_group_for(group: Group, name: Str, entry: WrittenToken) -> Bool {
+  group.name == name
+    and are_as_written(group.callers, entry.callers)
+    and are_as_written(group.receivers, entry.receivers)
+}
+
+spec fn are_as_written(services: [Service], written: [WrittenService]) -> Bool {
+  services.size == written.size
+    and every at, service in services { is_as_written(service, written[at]) }
+}
+
+spec fn is_as_written(service: Service, written: WrittenService) -> Bool {
+  service.reload == written.reload and service.place.key == written.key
 }
 
 // The name is also that of the token's journal file.
@@ -58,6 +87,8 @@ fn is_token_name(name: Str) -> Bool {
 }
 
 fn resolve(service: WrittenService, folder: Str) -> Service {
+  claim if succeeds { is_as_written(result, service) }
+
   spelled = if service.file.starts_with("/") { "{service.file}" } else { "{folder}{service.file}" }
   file = io.real_path(system.any_path(spelled)) catch e {
     if e.reason is not :missing { fail Problem.of(e) }
@@ -90,6 +121,8 @@ fn check_callers(groups: [Group]) {
 }
 
 pub fn TokenMap.group(self, name: Str) -> Group {
+  claim if succeeds { result.name == name and @groups.has(result) }
+
   @groups.first_where(group => group.name == name)
     else fail Problem { message: "the map has no token with that name. It has: {@names()}" }
 }

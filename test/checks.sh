@@ -48,6 +48,12 @@ for signal in TERM KILL; do
   [ "$(presented)" = "$token" ] || fail "the restart made another token"
 done
 
+# A check gets every word that the map gives it, untouched by any shell.
+make_services 'if [ "$1" = web ]; then printf "<%s>" "$@" > words; fi'
+sed -i 's/"web"]/"web", "a b", "", "$HOME;*", "--flag", "é", "last"]/' etc/map.json
+expect_exit 0 "$PROGRAM" rotate etc/map.json billing
+[ "$(cat etc/words)" = '<web><a b><><$HOME;*><--flag><é><last>' ] || fail "it got $(cat etc/words)"
+
 make_services true
 rm etc/reload
 expect_exit 1 "$PROGRAM" rotate etc/map.json billing
