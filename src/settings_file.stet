@@ -19,6 +19,18 @@ const others_read_or_write = 0o006
 pub fn read(service: Service) -> SettingsFile {
   claim if succeeds { result.service == service }
 
+  // Its tokens are those in the bytes that were read from the service's own file.
+  claim if succeeds {
+    any file_changes.snapshot(from, _) returned snapshot {
+      from == service.place.path()
+        and snapshot.bytes is some(contents)
+        and result.snapshot.bytes == contents
+        and syntax.read(contents, service.place.key) == result.tokens
+    }
+  }
+
+  claim never uses files except [files.read]
+
   path = service.place.path()
   {
     metadata = file_details.metadata(path, false) else fail io.error(path, :missing)
@@ -47,6 +59,9 @@ pub fn read(service: Service) -> SettingsFile {
 
 // The token in a caller's file.
 pub fn SettingsFile.presented(self) -> Token {
+  claim succeeds == (@tokens.size == 1)
+  claim if succeeds { @tokens == [result] }
+
   [token] =
     @tokens else fail problem(@service, "a caller should hold one token, and it has {@tokens.size}")
 
@@ -56,6 +71,31 @@ pub fn SettingsFile.presented(self) -> Token {
 // Makes the file hold these tokens, atomically and durably. Returns false if it already held them.
 // Fails if someone has edited it since it was read.
 pub fn SettingsFile.save(self, tokens: [Token]) -> Bool {
+  // What's written goes to the service's own file, and reads back as these tokens.
+  claim before file_changes.Snapshot.replace_if_unchanged(seen, to, contents, _) {
+    identical(seen, @snapshot)
+      and to == @service.place.path()
+      and syntax.read(contents, @service.place.key) == tokens
+  }
+
+  // It only succeeds once the file has been replaced, or already had them and has been synced.
+  claim if succeeds {
+    if tokens == @tokens {
+      not result
+        and io.sync(@service.place.path()) returned _
+        and io.sync_parent(@service.place.path()) returned _
+    } else {
+      result and file_changes.Snapshot.replace_if_unchanged returned _
+    }
+  }
+
+  // It makes no backup, or any other file.
+  claim never uses files except [
+    file_changes.Snapshot.replace_if_unchanged,
+    io.sync,
+    io.sync_parent,
+  ]
+
   path = @service.place.path()
   {
     if tokens == @tokens {
