@@ -1,13 +1,35 @@
 // What all of a token's files hold right now.
 import ./phases { Holdings, Obstacle, Receiver, Step }
 import ./settings_file { SettingsFile }
+import ./token { Token }
 import ./token_map { Group, Service, TokenMap }
 
-pub data Survey { holdings: Holdings, callers: List<SettingsFile>, receivers: List<SettingsFile> }
+pub type Survey {
+  pub readonly holdings: Holdings,
+  pub readonly callers: List<SettingsFile>,
+  pub readonly receivers: List<SettingsFile>,
+}
+  // The holdings are exactly the tokens in these files.
+  claim are_presented_by(@holdings.callers, @callers)
+  claim @holdings.receivers.size == @receivers.size
+    and every at, file in @receivers { @holdings.receivers[at].listed == file.tokens }
 
 pub fn inspect(map: TokenMap, group: Group) -> Survey {
+  // Every one of the group's files is read during this call.
   claim if succeeds {
     are_files_of(result.callers, group.callers) and are_files_of(result.receivers, group.receivers)
+  }
+
+  claim if succeeds { were_read(result.callers) and were_read(result.receivers) }
+
+  // So is each other token's caller that shares one of its lists, and its token is noted there.
+  claim if succeeds {
+    every at, service in group.receivers {
+      are_tokens_of(
+        result.holdings.receivers[at].needed_by_others,
+        map.other_callers(group, service),
+      )
+    }
   }
 
   callers = read_all(group.callers)
@@ -16,8 +38,7 @@ pub fn inspect(map: TokenMap, group: Group) -> Survey {
     callers: callers.map(file => file.presented()),
     receivers: receivers.map(file => Receiver {
       listed: file.tokens,
-      needed_by_others: read_all(map.other_callers(group, file.service))
-        .map(other => other.presented()),
+      needed_by_others: read_presented(map.other_callers(group, file.service)),
     }),
   }
 
@@ -25,9 +46,33 @@ pub fn inspect(map: TokenMap, group: Group) -> Survey {
 }
 
 fn read_all(services: [Service]) -> List<SettingsFile> {
-  claim if succeeds { are_files_of(result, services) }
+  claim if succeeds { are_files_of(result, services) and were_read(result) }
 
   services.map(service => settings_file.read(service))
+}
+
+fn read_presented(callers: [Service]) -> List<Token> {
+  claim if succeeds { are_tokens_of(result, callers) }
+
+  callers.map(caller => settings_file.read(caller).presented())
+}
+
+spec fn are_presented_by(tokens: [Token], files: [SettingsFile]) -> Bool {
+  tokens.size == files.size and every at, file in files { file.tokens == [tokens[at]] }
+}
+
+spec fn were_read(files: [SettingsFile]) -> Bool {
+  every file in files {
+    any settings_file.read(_) returned read { identical(read, file) }
+  }
+}
+
+spec fn are_tokens_of(tokens: [Token], callers: [Service]) -> Bool {
+  tokens.size == callers.size and every at, caller in callers {
+    any settings_file.read(service) returned file {
+      service == caller and file.tokens == [tokens[at]]
+    }
+  }
 }
 
 pub spec fn are_files_of(files: [SettingsFile], services: [Service]) -> Bool {

@@ -131,6 +131,14 @@ fn TokenMap.names(self) -> Text { @groups.map(group => group.name).join(", ") }
 
 // The callers of other tokens that this receiver's list has to go on accepting.
 pub fn TokenMap.other_callers(self, group: Group, receiver: Service) -> List<Service> {
+  claim every caller: Service {
+    result.has(caller) == any other in @groups {
+      other.name != group.name
+        and other.callers.has(caller)
+        and any listed in other.receivers { listed.place == receiver.place }
+    }
+  }
+
   var callers = List<Service>()
   for other in @groups {
     if other.name != group.name and other.receivers.any(each => each.place == receiver.place) {
