@@ -34,6 +34,10 @@ const bad_usage: u8 = 2
 const signal_grace = 5s
 
 fn rotate_token(map: TokenMap, name: Str, timeout: Duration) -> u8 {
+  claim if succeeds and result == 0 {
+    any rotate.run(_, group, _, _) returned _ { group.name == name and map.groups.has(group) }
+  }
+
   group = map.group(name)
   rotate.run(map, group, journal.open_to_edit(map), timeout) catch problem {
     report.failure_of(group.name, problem)

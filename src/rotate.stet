@@ -18,11 +18,29 @@ pub fn run(map: TokenMap, group: Group, journal: Journal, timeout: Duration) {
     last Journal.record(_, name, recorded) returned _
       and name == job.group.name
       and recorded == job.rotation
+      and identical(job, Job { map, group, rotation: recorded, timeout })
+  }
+
+  // A restart goes on with the journal's tokens. New ones are only planned if it has none.
+  claim before Journal.record(_, _, rotation) {
+    last Journal.unfinished(_, name) returned kept
+      and name == group.name
+      and (kept == rotation or (kept is none and plan returned rotation))
+  }
+
+  claim before plan(found) {
+    last survey.inspect(_, _) returned seen and identical(found, seen)
+  }
+
+  // Here and in each step, it's this token's files that are read.
+  claim before survey.inspect(seen_map, seen_group) {
+    identical(seen_map, map) and seen_group == group
   }
 
   // They stay there until every step has been taken, and the files show that it's finished.
-  claim before Journal.forget(_, _) {
-    last Job.take_all_steps(job) returned _
+  claim before Journal.forget(_, name) {
+    name == group.name
+      and last Job.take_all_steps(job) returned _
       and last survey.inspect(_, _) returned seen
       and phases.is_finished(job.rotation, seen.holdings)
   }
@@ -50,6 +68,21 @@ pub fn run(map: TokenMap, group: Group, journal: Journal, timeout: Duration) {
 }
 
 fn plan(found: Survey) -> Rotation {
+  // The old tokens are all that the callers present, and no others.
+  claim if succeeds {
+    every token: Token {
+      result.old_tokens.has(token) == found.holdings.callers.has(token)
+    }
+  }
+
+  claim if succeeds { Token.generate returned result.new_token }
+
+  // It's refused just if a caller is locked out, or another token's caller needs an old token.
+  claim succeeds
+    == (phases.accepts_everyone(found.holdings) and every receiver in found.holdings.receivers {
+      every token in receiver.needed_by_others { not found.holdings.callers.has(token) }
+    })
+
   // This most likely means that the map is wrong.
   if found.lockouts().first() is some(lockout) { fail Problem { message: lockout } }
 
@@ -81,8 +114,13 @@ fn Job.take_all_steps(self) {
     }
   }
 
+  claim before Job.take_step(job, _) { identical(job, self) }
+
   claim if succeeds {
-    every at in 0..@group.receivers.size { Job.take_step(step: :withdraw(at)) returned _ }
+    (every at in 0..@group.callers.size { Job.take_step(step: :switch(at)) returned _ })
+      and every at in 0..@group.receivers.size {
+        Job.take_step(step: :add(at)) returned _ and Job.take_step(step: :withdraw(at)) returned _
+      }
   }
 
   for receiver in 0..@group.receivers.size { @take_step(:add(receiver)) }
@@ -100,12 +138,26 @@ fn Job.take_step(self, step: Step) {
       and phases.locks_nobody_out(seen.holdings, planned)
       and tokens == planned.tokens_for(step)
       and file.service == service_for(@group, step)
+      and file.tokens == seen.holdings.tokens_for(step)
+  }
+
+  // No file gains a token but the new one, or loses one but an old one. Adding loses none.
+  claim before SettingsFile.save(file, tokens) {
+    (every token in tokens { file.tokens.has(token) or token == @rotation.new_token })
+      and every token in file.tokens {
+        tokens.has(token) or (step is not :add(_) and @rotation.old_tokens.has(token))
+      }
   }
 
   // A step only counts once its own service has confirmed a reload, after the save.
-  claim before reload.confirm(service, _, _) {
-    SettingsFile.save returned _ and service == service_for(@group, step)
+  claim before reload.confirm(service, folder, timeout) {
+    SettingsFile.save returned _
+      and service == service_for(@group, step)
+      and folder == @map.folder
+      and timeout == @timeout
   }
+
+  claim SettingsFile.save.calls.size <= 1
 
   claim if succeeds { reload.confirm returned _ }
 
