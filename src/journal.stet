@@ -100,6 +100,9 @@ fn decode(contents: [u8]) -> Rotation? {
 }
 
 pub fn Journal.record(self, name: Str, rotation: Rotation) {
+  claim never uses files except [io.save_private]
+  claim if succeeds { io.save_private returned _ }
+
   entry = Entry {
     old_tokens: rotation.old_tokens.map(token => token.expose()),
     new_token: rotation.new_token.expose(),
@@ -109,5 +112,7 @@ pub fn Journal.record(self, name: Str, rotation: Rotation) {
 }
 
 pub fn Journal.forget(self, name: Str) {
+  claim never uses files except [io.remove]
+
   io.remove("{@folder}/{name}") catch e { fail Problem.of(e) }
 }

@@ -1,8 +1,11 @@
 // retoken rotate MAP NAME [--timeout DURATION]
 // retoken status MAP
 import cli
+import exec
+import io
 import sockets
 import ./journal
+import ./reload
 import ./report
 import ./rotate
 import ./settings_file
@@ -12,6 +15,23 @@ import ./token_map { TokenMap }
 // The claims in src/rotate.stet can't be bypassed by another way to a settings file.
 claim never uses settings_file.SettingsFile.save except [rotate.Job.take_step]
 claim never uses rotate.Job.take_step except [rotate.Job.take_all_steps]
+claim never uses rotate.Job.take_all_steps except [rotate.run]
+claim never uses journal.Journal.forget except [rotate.run]
+claim never uses programs except [reload.confirm]
+
+// Only the settings files and the journal are written, and no backup or log. A reload check may
+// write what it likes.
+claim never uses files except [
+  files.read,
+  settings_file.SettingsFile.save,
+  journal.Journal.record,
+  io.make_private_folders,
+  io.sync_parent,
+  io.Folder.open_to_edit,
+  io.Folder.lock,
+  journal.Journal.forget,
+  exec.run,
+]
 
 // Rotates the access tokens that local services share.
 data Options { command: Command }

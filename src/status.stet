@@ -5,6 +5,7 @@ import ./problem { Problem }
 import ./report
 import ./survey
 import ./token_map { Group, TokenMap }
+import ./phases
 
 type Finding = well | needs_attention(lines: List<Text>) | unreadable(Problem)
 
@@ -49,6 +50,16 @@ fn examine_all(map: TokenMap, held: read Journal?) -> Map<Text, Finding> {
 }
 
 fn examine(map: TokenMap, group: Group, held: read Journal?) -> Finding {
+  // All is well just if every caller is accepted, and no rotation is unfinished.
+  claim if succeeds {
+    any survey.inspect(_, inspected) returned seen {
+      inspected == group
+        and (result is :well)
+          == (phases.accepts_everyone(seen.holdings)
+            and (held is none or Journal.unfinished(name: group.name) returned none))
+    }
+  }
+
   found = survey.inspect(map, group)
   var lines = found.lockouts()
   if held is some(opened) and opened.unfinished(group.name) is some(rotation) {
