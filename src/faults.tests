@@ -7,7 +7,7 @@ import server/scenarios {
   CommandResult, kill, main_host, power_loss, read_file, remove_file, run_command, start_command,
   wait, write_file,
 }
-import ./machine { everyone_is_accepted, expect_rotated, text_of, with_services }
+import ./machine { everyone_is_accepted, expect_rotated, first_files, text_of, with_services }
 
 with scenarios
 
@@ -37,10 +37,26 @@ fn expect_private_files() {
   })
 }
 
-fn finish() {
+// The files that the machine didn't start with, apart from the journal's entry and the tests'
+// flags.
+fn leftovers() -> List<Text> {
+  known = ["map.json", "map.json.rotations/billing"]
+  main_host().run_function(() => {
+    entries = io.walk(".", _ => true) catch e { panic("{e}") }
+    entries.filter_map(found => {
+      service = found.name.trim_suffix(".loaded").trim_suffix(".broken").trim_suffix(".stuck")
+      is_known = known.has(found.name) or first_files.any(((name, _)) => name == service)
+      if found.stat.kind is :folder or is_known { none } else { "{found.name}" }
+    })
+  })
+}
+
+// Expects a restart to finish and to leave no temporary file behind. Returns the new token.
+fn finish() -> Text {
   expect everyone_is_accepted()
   expect run_command(rotate_billing).exit_code == 0
-  _ = expect_rotated()
+  expect leftovers() == []
+  expect_rotated()
 }
 
 test "whatever fails, every caller is accepted at every moment, and a restart finishes" {
@@ -54,7 +70,7 @@ test "whatever fails, every caller is accepted at every moment, and a restart fi
       _ = expect_rotated()
     }
 
-    finish()
+    _ = finish()
   })
 }
 
@@ -73,7 +89,45 @@ test "a kill at any file operation, and then a power cut in the restart, locks n
     _ = run_command(rotate_billing)
     power_loss()
     remove_file("cron.broken")
-    finish()
+    _ = finish()
+  })
+}
+
+// The new token, once the first step has put it in api's list.
+fn added_token() -> Text? {
+  text_of("api")
+    .split_in(ascii_set(",\""))
+    .first_where(word => word.size == 64)
+    .map(word => "{word}")
+}
+
+test "after a kill at any file operation, a restart keeps the token and removes the temporary" {
+  set_time_limit(300s)
+  with_services(() => {
+    operation = each(1..=most_operations)
+    _ = sim.pause_at_file_operation(operation, 1m, () => run_command(rotate_billing), _ => kill())
+    added = added_token()
+    was_unfinished = text_of("db").contains("old-secret")
+    token = finish()
+    if was_unfinished and added is some(first) { expect token == first }
+
+    power_loss()
+    expect leftovers() == []
+  })
+}
+
+test "a temporary that has both live tokens is private, and is gone after the restart" {
+  with_services(() => {
+    // Each run is killed one operation later than the last, until one dies before a rename.
+    for operation in 1..=most_operations {
+      _ = sim.pause_at_file_operation(operation, 1m, () => run_command(rotate_billing), _ => kill())
+      if leftovers().any(name => name.starts_with(".db") and text_of(name).size > 64) { break }
+    }
+
+    temporaries = leftovers().map(name => text_of(name))
+    expect_private_files()
+    token = finish()
+    expect temporaries == ["old-secret\n{token}\n"]
   })
 }
 
@@ -107,7 +161,7 @@ test "a signal stops the reload check, and the rotation with it" {
     expect text_of("cron") == "old-secret\n"
 
     remove_file("web.stuck")
-    finish()
+    _ = finish()
   })
 }
 
@@ -126,7 +180,7 @@ test "a receiver that's restored from a backup stops the switch" {
   with_services(() => {
     expect edit_during_reload("db", () => write_file("db", "old-secret\n"))
       == "retoken: billing: db no longer lists the new token\n"
-    finish()
+    _ = finish()
   })
 }
 
@@ -134,7 +188,7 @@ test "a caller that's restored from a backup keeps the old token from being with
   with_services(() => {
     expect edit_during_reload("cron", () => write_file("cron", "old-secret\n"))
       == "retoken: billing: cron no longer has the new token\n"
-    finish()
+    _ = finish()
   })
 }
 
@@ -151,7 +205,7 @@ test "a rotation isn't called done if the old token has come back" {
     expect process.stderr() == "retoken: billing: a file was changed back during the rotation\n"
 
     for name in ["cron.stuck", "db.stuck"] { remove_file(name) }
-    finish()
+    _ = finish()
   })
 }
 
