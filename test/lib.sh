@@ -37,3 +37,20 @@ expect_rotated() {
   presented | grep -qx '[0-9a-f]\{64\}' || fail "the caller has no new token"
   [ "$(cat etc/api.env)" = "TOKENS=other-secret,$(presented)" ] || fail "the receiver's list is wrong"
 }
+
+skip() { echo "$*" > "$SKIP_FILE"; exit 0; }
+
+acl() { python3 "$(dirname "$0")/acl.py" "$@"; }
+
+require_acls() {
+  touch probe
+  acl set probe u::6,u:1234:4,g::0,m::4,o::0 2> /dev/null || skip "it needs python3 and ACLs"
+}
+
+# The same services, but user 1234 may read web.env and its group may not, while api.env has no ACL.
+# Their folder's default ACL would open every new file to user 4321, group 8765 and everyone else.
+make_services_with_acls() {
+  make_services true
+  acl set etc/web.env u::6,u:1234:4,g::0,m::4,o::0
+  acl default etc u::7,u:4321:7,g::7,g:8765:7,m::7,o::5
+}
