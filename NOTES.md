@@ -19,6 +19,7 @@
 - A rotation stops at a caller that has neither an old token nor the new one. To go on, put the old one back. Removing MAP.rotations/NAME abandons the rotation, and the tokens that no caller then presents have to be withdrawn by hand.
 - `rotate` finishes an unfinished rotation in place of starting one, however long ago that began.
 - A file that can't be used holds up its own token. If it's a caller's, it also holds up the tokens that share a list with that one.
+- Unless it's run as root, a rotation stops at a file that it has to change and that another user owns, since the save would take the file from them.
 - One setting can't present two tokens, or both present and accept. Services may share a file, and tokens may share a list.
 - A token is printable ASCII without spaces, quotes, backticks, commas, `#`, `$`, `\`, brackets or braces, and has `=` only at its end. A key that's set twice is refused.
 - A token's name has only letters, digits, `-` and `_`.

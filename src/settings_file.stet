@@ -2,6 +2,7 @@
 import file_changes
 import file_details
 import io
+import unix
 import ./problem { Problem }
 import ./syntax
 import ./token { Token }
@@ -12,9 +13,11 @@ pub type SettingsFile {
   pub readonly service: Service,
   pub readonly tokens: List<Token>,
   snapshot: file_changes.Snapshot,
+  owner: Int,
 }
 
 const others_read_or_write = 0o006
+const root = 0
 
 pub fn read(service: Service) -> SettingsFile {
   claim if succeeds { result.service == service }
@@ -47,7 +50,8 @@ pub fn read(service: Service) -> SettingsFile {
 
     snapshot = file_changes.snapshot(path)
     contents = snapshot.bytes else fail io.error(path, :missing)
-    SettingsFile { service, tokens: syntax.read(contents, service.place.key), snapshot }
+    tokens = syntax.read(contents, service.place.key)
+    SettingsFile { service, tokens, snapshot, owner: metadata.user }
   } catch e {
     fail match e {
       io.Error(error) => problem(service, "{error.reason}")
@@ -105,6 +109,11 @@ pub fn SettingsFile.save(self, tokens: [Token]) -> Bool {
       return false
     }
 
+    // Only root can give the new file to its owner, whose service might then be unable to read it.
+    if Process.user() != @owner and Process.user() != root {
+      fail problem(@service, "it belongs to another user, and only root can keep it theirs")
+    }
+
     contents = @snapshot.bytes else panic("a missing file is never read")
     @snapshot.replace_if_unchanged(path, syntax.write(contents, @service.place.key, tokens))
     true
@@ -112,6 +121,7 @@ pub fn SettingsFile.save(self, tokens: [Token]) -> Bool {
     fail match e {
       io.Error(error) => problem(@service, "it couldn't be saved: {error.reason}")
       syntax.Flaw(flaw) => problem(@service, flaw.message)
+      Problem(other) => other
     }
   }
 }

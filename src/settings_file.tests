@@ -1,8 +1,9 @@
 import system { FakeDisk }
+import unix { FakeProcess }
 import ./helpers { tokens }
 import ./token_map { Place }
 
-with Fs, Disk, FileInfo, FileControl = FakeDisk.new()
+with Fs, Disk, FileInfo, FileControl = FakeDisk.new(), Process = FakeProcess.new()
 
 fn api() -> Service {
   Service { label: "api", place: Place { file: "api", key: "K" }, reload: ["true"] }
@@ -22,4 +23,25 @@ test "a file that a killed run saved, but didn't sync, is synced before it's rel
   expect not read(api()).save(tokens("a b"))
   Disk.restart(each(0..10))
   expect io.read_text("api") == "K=a,b\n"
+}
+
+test "a save keeps the file's owner, or else is refused" {
+  io.save_private("api", "K=a\n")
+  file_details.chown("api", 1234, 50)
+  file_details.chmod("api", 0o660)
+  (owner, colleague) = (1234, 1000)
+  user = each(root, owner, colleague)
+  (Process.own_user, Fs.user, Fs.group) = (user, user, 50)
+
+  if user == colleague {
+    expect read(api()).save(tokens("a b")) fails Problem {
+      message: "api: it belongs to another user, and only root can keep it theirs",
+    }
+  } else {
+    expect read(api()).save(tokens("a b"))
+  }
+
+  expect io.read_text("api") == if user == colleague { "K=a\n" } else { "K=a,b\n" }
+  metadata = file_details.metadata("api", false) else panic("api is missing")
+  expect (metadata.user, metadata.group, metadata.mode) == (owner, 50, 0o660)
 }
