@@ -20,7 +20,7 @@
 - `rotate` finishes an unfinished rotation in place of starting one, however long ago that began.
 - A file that can't be used holds up its own token. If it's a caller's, it also holds up the tokens that share a list with that one.
 - Unless it's run as root, a rotation stops at a file that it has to change and that another user owns, since the save would take the file from them.
-- One setting can't present two tokens, or both present and accept. Services may share a file, and tokens may share a list.
+- One setting can't present two tokens, or both present and accept. A `key` in the map is refused if it is written as `export KEY`, which could hide that. Services may share a file, and tokens may share a list.
 - A token is printable ASCII without spaces, quotes, backticks, commas, `#`, `$`, `\`, brackets or braces, and has `=` only at its end. A key that's set twice is refused.
 - A token's name has only letters, digits, `-` and `_`.
 - One rotation of a map runs at a time. Another command waits 2 seconds for it, and then exits with 1.

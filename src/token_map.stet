@@ -7,9 +7,13 @@ import ./problem { Problem }
 // The map as it's written.
 data Written is Json { tokens: Map<Text, WrittenToken> }
 data WrittenToken is Json { callers: WrittenServices, receivers: WrittenServices }
-data WrittenService is Json { file: Word, key: Word?, reload: CommandLine }
+data WrittenService is Json { file: Word, key: Name?, reload: CommandLine }
 type WrittenServices = List<WrittenService> where it.size > 0, "can't be empty"
 type Word = Text where it.size > 0, "can't be empty"
+
+// "export K" would be a second name for K's line, so we couldn't tell that the two are shared.
+type Name = Word where it.words().list() is not ["export", _], "should leave out the export"
+
 pub type CommandLine = List<Text> where it.size > 0, "needs a program"
 
 // Where tokens are kept. `file` has its links resolved, so two spellings of a path compare equal.

@@ -61,3 +61,11 @@ test "a mistake in the map is named" {
 test "a settings file that's given as the map isn't quoted" {
   expect not refusal(each("K=secret", "secret", "\"secret\"", `{"K": "secret"}`)).contains("secret")
 }
+
+test "a setting can't get a second job by being named with its export" {
+  key = each("export K", "export  K", `export\tK`)
+  second = entry("b", "web:L", "api").replace(`"L"`, "\"{key}\"")
+  expect refusal(map_of([entry("a", "web:K", "api"), second]))
+    == "etc/map.json: tokens.b.callers[0].key: should leave out the export"
+  expect refusal(map_of([entry("a", "web:export", "api:exports")])) == "accepted"
+}
