@@ -109,7 +109,8 @@ fn read_lines(contents: [u8]) -> List<Token> {
 fn write_lines(contents: [u8], tokens: [Token]) -> List<u8> {
   ending = if contents.contains("\r\n") { "\r\n" } else { "\n" }
   var edited = List<u8>(), kept = 0, insert_at = 0
-  for line in contents.split('\n') {
+  padded = concat([contents, ending.trim_suffix("\n")])  // So the last line ends as the others do.
+  for line in padded.split('\n') {
     found = Token.parse(line.trim())
     if found is some(token) and tokens.get(kept) == token {
       kept += 1

@@ -39,6 +39,7 @@ test "a file of tokens keeps its comments and its line endings" {
   expect rewritten("a\n", none, "b") == "b\n"
   expect rewritten("a", none, "a b") == "a\nb"
   expect rewritten("a\r\n", none, "a b") == "a\r\nb\r\n"
+  expect rewritten("a\r\nb", none, "a b c") == "a\r\nb\r\nc"
   expect rewritten("# one\na\n# two\nb\n# end\n", none, "b c") == "# one\n# two\nb\nc\n# end\n"
 }
 
@@ -74,4 +75,57 @@ fn other_lines(contents: Str, key: Text?) -> List<Text> {
   } else {
     not line.trim().starts_with("K=")
   })
+}
+
+// The next two tests build a valid file from its parts, so they know every byte to expect.
+table ListLine | text: Str  | token: Str {
+  old_token    | "old"      | "old"
+  indented     | "\told "   | "old"
+  longer       | " older\t" | "older"
+  comment      | " # old"   | ""
+  spaces       | "  "       | ""
+  empty        | ""         | ""
+}
+
+test "a file of tokens only gains the new token's line, and only loses the old one's" (
+  first: ListLine,
+  rest: List<ListLine>,
+) {
+  lines = [first] + rest
+  ending = if rest.is_empty() { "\n" } else { each("\n", "\r\n") }
+  listed = lines.map(line => line.token).join(" ")
+  var model = lines.map(line => line.text)
+  contents = model.join(ending)
+  expect read(contents, none) == tokens(listed)
+
+  model.insert((lines.find_last_where(line => line.token != "") else -1) + 1, "new")
+  added = rewritten(contents, none, "{listed} new")
+  expect added == model.join(ending)
+
+  model.retain(line => line.trim() != "old")
+  kept = listed.words().filter(word => word != "old").join(" ")
+  expect rewritten(added, none, "{kept} new") == model.join(ending)
+}
+
+table OtherLine | text: Str {
+  same_value    | "L=old,other\n"
+  longer_key    | "KK=old\r\n"
+  suffix        | "export XK='old'\n"
+  in_value      | "L=K=old\n"
+  comment       | "# K=old\n"
+  not_ours      | "[é] \"$ \n"
+  empty         | "\n"
+}
+
+test "no byte of a settings file changes but those of the value" (
+  above: List<OtherLine>,
+  below: List<OtherLine>,
+) {
+  quote = each("", "\"", "'")
+  separator = each(",", ", ")
+  start = above.map(line => line.text).join("") + each("K=", " export\tK = ") + quote
+  end = quote + each("\n", " \r\n", " # old, 'K=old'\n") + below.map(line => line.text).join("")
+  contents = "{start}old{separator}other{end}"
+  expect read(contents, "K") == tokens("old other")
+  expect rewritten(contents, "K", "other new") == "{start}other{separator}new{end}"
 }
