@@ -192,6 +192,23 @@ test "a caller that's restored from a backup keeps the old token from being with
   })
 }
 
+test "a token that's put in a caller's file by hand stops the rotation, and isn't named" {
+  with_services(() => {
+    for side in ["", ".loaded"] { write_file("db{side}", "old-secret\nstray-secret\n") }
+    expect edit_during_reload("web", () => write_file("cron", "stray-secret\n"))
+      == "retoken: billing: cron has neither the old token nor the new one\n"
+    expect text_of("cron") == "stray-secret\n" and everyone_is_accepted()
+  })
+}
+
+test "the old token stays if another token's caller takes it up during the rotation" {
+  with_services(() => {
+    expect edit_during_reload("cron", () => write_file("auditor", "old-secret\n"))
+      == "retoken: billing: another token's caller presents the same old token to api (TOKENS)\n"
+    expect everyone_is_accepted()
+  })
+}
+
 test "a rotation isn't called done if the old token has come back" {
   with_services(() => {
     write_file("cron.stuck", "")

@@ -42,17 +42,25 @@ test "only one command at a time has the journal" {
   })
 }
 
+type Opening = mode(Int) | owner | link
+
 test "a folder that others can use is refused" {
   on_machine(map => {
     _ = open_to_edit(map)
-    if each(true, false) {
-      file_details.chmod("map.json.rotations", 0o770)
-    } else {
-      file_details.chown("map.json.rotations", 4321, none)
+    match each(Opening.mode(each(0o770, 0o740, 0o720, 0o710, 0o704, 0o702, 0o701)), :owner, :link) {
+      :mode(mode) => file_details.chmod("map.json.rotations", mode)
+      :owner => file_details.chown("map.json.rotations", 4321, none)
+      :link => {
+        io.rename("map.json.rotations", "elsewhere")
+        file_details.make_symlink("elsewhere", "map.json.rotations")
+      }
     }
 
-    expect open_to_edit(map) fails Problem {
+    refusal = Problem {
       message: "map.json.rotations has to be a folder that only this user can open",
     }
+
+    expect open_to_edit(map) fails refusal
+    expect while_still(map, _ => true) fails refusal
   })
 }
