@@ -20,7 +20,12 @@ pub fn Token.parse(word: [u8]) -> Token? {
   Token { text: try word.utf8() }
 }
 
-pub fn Token.generate() -> Token { Token { text: codec.hex(Random.bytes(random_bytes)) } }
+pub fn Token.generate() -> Token {
+  // All of it is random, so that it can't be guessed.
+  claim any Random.bytes(count) returned drawn { count == 32 and result.text == codec.hex(drawn) }
+
+  Token { text: codec.hex(Random.bytes(random_bytes)) }
+}
 
 pub fn Token.expose(self) -> Str { @text }
 
