@@ -11,7 +11,8 @@
 3. An old token stays until every caller has confirmed its reload.
 4. A restart goes by what the files hold, and finishes the same rotation. It's only called done when no receiver lists an old token.
 5. Tokens never appear in reports, or in temporary files that others can read.
-6. The rest of a settings file is left alone: its other settings, other callers' tokens, comments, owner and permissions.
+6. The rest of a settings file is left alone: its other settings, other callers' tokens, comments, owner and permissions, including its ACL.
+7. A list gains no token but the new one.
 
 ## Other rules
 - A rotation doesn't begin if a caller is already locked out, or if another token's caller presents the same value to one of its lists.
@@ -25,4 +26,6 @@
 - A token's name has only letters, digits, `-` and `_`.
 - One rotation of a map runs at a time. Another command waits 2 seconds for it, and then exits with 1.
 - A reload check has no time limit without `--timeout`. One that's cut short is killed with all that it started, and one that exits may leave a service running.
+- A kill can leave a hidden temporary file beside a settings file, open to nobody who can't read that file. The file's next save removes it. That's in the restart, unless the edit has been made by hand meanwhile.
+- The map is read, and its links are followed, once, when a command starts.
 - MAP.rotations is refused unless it's a folder that only the running user can open.

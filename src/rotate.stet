@@ -37,7 +37,7 @@ pub fn run(map: TokenMap, group: Group, journal: Journal, timeout: Duration) {
     identical(seen_map, map) and seen_group == group
   }
 
-  // They stay there until every step has been taken, and the files show that it's finished.
+  // The tokens stay in the journal until every step is taken, and the files show it's finished.
   claim before Journal.forget(_, name) {
     name == group.name
       and last Job.take_all_steps(job) returned _
