@@ -1,0 +1,97 @@
+// Rotations whose services are changed under them, as a deployment or an operator might do.
+import file_details
+import io
+import tasks
+import server/scenarios { main_host, start_command, wait, write_file }
+import ./helpers { entry, map_of }
+import ./machine { set_mode }
+import ./main
+
+with scenarios
+
+const rotate_billing = "rotate map.json billing"
+
+// Each service's file is a link. web2 and api2 are second services that use web's and api's.
+const callers: List<Text> = ["web", "cron", "web2"]
+const receivers: List<Text> = ["api", "db", "api2"]
+
+fn with_services(scene: fn()) {
+  scenarios.run(main.main, autostart: false, other_programs: _ => slow_reload_check(), () => {
+    write_file("map.json", map_of([entry("billing", "web cron web2", "api db api2")]))
+    for name in ["web", "cron", "api", "db"] { deploy(name, "{name}.first", "old-secret\n") }
+    for name in ["web", "api"] { link("{name}2", name) }
+    for name in callers + receivers { write_file("{name}.loaded", "old-secret\n") }
+
+    scene()
+  })
+}
+
+fn deploy(name: Str, target: Str, contents: Str) {
+  write_file(target, contents)
+  set_mode(target, 0o600)
+  link(name, target)
+}
+
+fn link(name: Str, target: Str) {
+  main_host().run_function(() => {
+    {
+      io.remove("./{name}")
+      file_details.make_symlink_below(io.Folder.open_to_edit("."), name, target)
+    } catch e {
+      panic("{e}")
+    }
+  })
+}
+
+// Follows links, which scenarios.read_file doesn't.
+fn read_file(name: Str) -> Text? {
+  main_host().run_function(() => {
+    io.read_text("./{name}") catch e {
+      if e.reason is :missing { none } else { panic("{e}") }
+    }
+  })
+}
+
+fn text_of(name: Str) -> Text { read_file(name) else panic("{name} is missing") }
+
+// Takes an hour, and then loads the service's file into its memory, NAME.loaded.
+fn slow_reload_check() -> u8 {
+  name = "{Env.args()[0]}"
+  expect everyone_is_accepted()
+  if tasks.sleep(1h) is not :woke { return 1 }
+  write_file("{name}.loaded", text_of(name))
+  expect everyone_is_accepted()
+  0
+}
+
+// What these services have in their files and in their memories.
+fn copies(names: [Text]) -> List<Text> {
+  names.flat_map(name => [name, "{name}.loaded"]).filter_map(name => read_file(name))
+}
+
+fn everyone_is_accepted() -> Bool {
+  copies(callers).all(token => copies(receivers).all(list => list.words().has(token.trim())))
+}
+
+// Every file and every service has the same new token, and no other.
+fn expect_rotated() {
+  token = text_of("web")
+  expect token.trim().size == 64 and copies(callers + receivers).all(held => held == token)
+}
+
+fn finish() {
+  process = start_command(rotate_billing)
+  expect process.wait_for_exit(24h) == 0
+  expect_rotated()
+}
+
+test "a shared file that's restored isn't saved again behind its first service's back" {
+  with_services(() => {
+    process = start_command(rotate_billing)
+    wait(90m)  // api has confirmed, and db is reloading.
+    for name in ["api.first", "api.loaded"] { write_file(name, "old-secret\n") }
+    expect process.wait_for_exit(24h) == 1
+    expect process.stderr() == "retoken: billing: api no longer lists the new token\n"
+    finish()
+  })
+}
