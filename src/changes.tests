@@ -2,7 +2,7 @@
 import file_details
 import io
 import tasks
-import server/scenarios { main_host, start_command, wait, write_file }
+import server/scenarios { kill, main_host, start_command, wait, write_file }
 import ./helpers { entry, map_of }
 import ./machine { set_mode }
 import ./main
@@ -93,5 +93,43 @@ test "a shared file that's restored isn't saved again behind its first service's
     expect process.wait_for_exit(24h) == 1
     expect process.stderr() == "retoken: billing: api no longer lists the new token\n"
     finish()
+  })
+}
+
+const reload_checks = 9
+
+// Starts a rotation, and calls `change` during the reload check with this number, with each version
+// of the file so far. Returns the exit code, or none if the change itself locked a caller out.
+fn change_during(check: Int, name: Str, change: fn([Text])) -> Int? {
+  var versions: List<Text> = [text_of(name)]
+  process = start_command(rotate_billing)
+  for at in 1..=check {
+    wait(if at == 1 { 30m } else { 1h })
+    versions.push_unique(text_of(name))
+  }
+
+  change(versions)
+  if not everyone_is_accepted() {
+    kill()
+    return none
+  }
+
+  process.wait_for_exit(24h) else panic("the rotation hangs")
+}
+
+test "whenever a file goes back to an earlier version, the rotation locks nobody out" {
+  set_time_limit(300s)
+  with_services(() => {
+    name = each("web", "cron", "api", "db")
+    exit_code = change_during(each(1..=reload_checks), name, versions => {
+      earlier = versions[each(0..versions.size)]
+      write_file("{name}.first", earlier)
+      for service in callers + receivers {
+        if service.starts_with(name) { write_file("{service}.loaded", earlier) }
+      }
+    }) else return
+
+    expect everyone_is_accepted()
+    if exit_code == 0 { expect_rotated() } else { finish() }
   })
 }
