@@ -29,6 +29,7 @@ pub type Obstacle =
   | unknown_token(caller: Size)
   | not_switched(caller: Size)
   | still_needed(receiver: Size)
+  | old_token_back(receiver: Size)
 
 pub fn Holdings.has_file_for(self, step: Step) -> Bool {
   match step {
@@ -115,7 +116,7 @@ pub fn Rotation.after(self, step: Step, was: Holdings) -> Holdings {
 
   claim if succeeds { locks_nobody_out(was, result) }
   claim if succeeds and accepts_everyone(was) { accepts_everyone(result) }
-  claim succeeds == is_ready_for(self, step, was)
+  claim succeeds == (is_in_turn(self, step, was) and is_ready_for(self, step, was))
 
   // The step does its job, and every other token stays where it is.
   claim if succeeds and step is :add(at) { result.receivers[at].listed.has(@new_token) }
@@ -146,6 +147,7 @@ pub fn Rotation.after(self, step: Step, was: Holdings) -> Holdings {
     every at, token in was.callers { result.callers[at] == token or step == :switch(at) }
   }
 
+  @check_turn(step, was)
   var now = copy was
   match step {
     :add(receiver) => now.receivers[receiver].listed.push_unique(@new_token)
@@ -170,6 +172,40 @@ pub fn Rotation.after(self, step: Step, was: Holdings) -> Holdings {
   }
 
   now
+}
+
+// Services may share a file. If this step redid an earlier one's save, that earlier service could
+// be left running with the undone version.
+fn Rotation.check_turn(self, step: Step, holdings: Holdings) {
+  require holdings.has_file_for(step)
+  claim succeeds == is_in_turn(self, step, holdings)
+
+  match step {
+    :add(receiver) => for at in 0..receiver {
+      if not holdings.receivers[at].listed.has(@new_token) { fail Obstacle.new_token_missing(at) }
+    }
+    :switch(caller) => for at in 0..caller {
+      if holdings.callers[at] != @new_token { fail Obstacle.not_switched(at) }
+    }
+    :withdraw(receiver) => for at in 0..receiver {
+      if holdings.receivers[at].listed.any(token => @old_tokens.has(token)) {
+        fail Obstacle.old_token_back(at)
+      }
+    }
+  }
+}
+
+// The files still show the work of each earlier step in this phase.
+spec fn is_in_turn(rotation: Rotation, step: Step, holdings: Holdings) -> Bool {
+  match step {
+    :add(receiver) => every at in 0..receiver {
+      holdings.receivers[at].listed.has(rotation.new_token)
+    }
+    :switch(caller) => every at in 0..caller { holdings.callers[at] == rotation.new_token }
+    :withdraw(receiver) => every at in 0..receiver {
+      every token in holdings.receivers[at].listed { not rotation.old_tokens.has(token) }
+    }
+  }
 }
 
 spec fn is_ready_for(rotation: Rotation, step: Step, holdings: Holdings) -> Bool {

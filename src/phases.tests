@@ -42,6 +42,13 @@ test "a step that's out of turn is refused" {
   expect rotation().after(:withdraw(0), holdings("new", ["old"])) fails :new_token_missing(0)
 }
 
+test "a step is refused if an earlier one in its phase has been undone" {
+  expect rotation().after(:add(1), holdings("old", ["old", "old"])) fails :new_token_missing(0)
+  expect rotation().after(:switch(1), holdings("old old", ["old new"])) fails :not_switched(0)
+  restored = holdings("new", ["old new", "old new"])
+  expect rotation().after(:withdraw(1), restored) fails :old_token_back(0)
+}
+
 test "a token that someone put in a caller's file by hand isn't overwritten" {
   expect rotation().after(:switch(0), holdings("mine", ["old new mine"])) fails :unknown_token(0)
 }
