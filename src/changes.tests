@@ -11,8 +11,9 @@ with scenarios
 
 const rotate_billing = "rotate map.json billing"
 
-// Each service's file is a link. web2 and api2 are second services that use web's and api's.
-const callers: List<Text> = ["web", "cron", "web2"]
+// Each service's file is a link. web2 and api2 are second services that use web's and api's, and
+// late is only there if a test adds it.
+const callers: List<Text> = ["web", "cron", "web2", "late"]
 const receivers: List<Text> = ["api", "db", "api2"]
 
 fn with_services(scene: fn()) {
@@ -20,7 +21,7 @@ fn with_services(scene: fn()) {
     write_file("map.json", map_of([entry("billing", "web cron web2", "api db api2")]))
     for name in ["web", "cron", "api", "db"] { deploy(name, "{name}.first", "old-secret\n") }
     for name in ["web", "api"] { link("{name}2", name) }
-    for name in callers + receivers { write_file("{name}.loaded", "old-secret\n") }
+    for name in "web cron web2 api db api2".words() { write_file("{name}.loaded", "old-secret\n") }
 
     scene()
   })
@@ -131,5 +132,28 @@ test "whenever a file goes back to an earlier version, the rotation locks nobody
 
     expect everyone_is_accepted()
     if exit_code == 0 { expect_rotated() } else { finish() }
+  })
+}
+
+test "a caller whose link is moved to a file with the old token keeps that token accepted" {
+  with_services(() => {
+    process = start_command(rotate_billing)
+    wait(5h + 30m)  // The last caller is reloading.
+    deploy("cron", "cron.second", "old-secret\n")
+    expect process.wait_for_exit(24h) == 1
+    expect process.stderr() == "retoken: billing: cron no longer has the new token\n"
+    finish()
+  })
+}
+
+test "a caller that joins the map during a rotation keeps the old token accepted" {
+  with_services(() => {
+    process = start_command(rotate_billing)
+    wait(30m)
+    deploy("late", "late.first", "old-secret\n")
+    write_file("map.json", map_of([entry("billing", "web cron web2 late", "api db api2")]))
+    expect process.wait_for_exit(24h) == 1
+    expect process.stderr() == "retoken: billing: the map's entry was changed during the rotation\n"
+    finish()
   })
 }
