@@ -12,9 +12,9 @@ with scenarios
 const rotate_billing = "rotate map.json billing"
 
 // Each service's file is a link. web2 and api2 are second services that use web's and api's, and
-// late is only there if a test adds it.
+// late and spare are only there if a test adds them.
 const callers: List<Text> = ["web", "cron", "web2", "late"]
-const receivers: List<Text> = ["api", "db", "api2"]
+const receivers: List<Text> = ["api", "db", "api2", "spare"]
 
 fn with_services(scene: fn()) {
   scenarios.run(main.main, autostart: false, other_programs: _ => slow_reload_check(), () => {
@@ -124,7 +124,7 @@ test "whenever a file goes back to an earlier version, the rotation locks nobody
     name = each("web", "cron", "api", "db")
     exit_code = change_during(each(1..=reload_checks), name, versions => {
       earlier = versions[each(0..versions.size)]
-      write_file("{name}.first", earlier)
+      deploy(name, each("{name}.first", "{name}.second"), earlier)
       for service in callers + receivers {
         if service.starts_with(name) { write_file("{service}.loaded", earlier) }
       }
@@ -155,5 +155,45 @@ test "a caller that joins the map during a rotation keeps the old token accepted
     expect process.wait_for_exit(24h) == 1
     expect process.stderr() == "retoken: billing: the map's entry was changed during the rotation\n"
     finish()
+  })
+}
+
+test "whenever a service joins the map, the rotation locks nobody out" {
+  set_time_limit(300s)
+  with_services(() => {
+    (model, joining) = each(("web", "late"), ("api", "spare"))
+    exit_code = change_during(each(1..=reload_checks), model, versions => {
+      contents = versions[each(0..versions.size)]
+      deploy(joining, "{joining}.first", contents)
+      write_file("{joining}.loaded", contents)
+      listed = each("{joining} {model} ", "{model} {joining} ")
+      write_file("map.json", map_of([
+        entry(
+          "billing",
+          "web cron web2".replace("{model} ", listed),
+          "api db api2".replace("{model} ", listed),
+        ),
+      ]))
+    }) else return
+
+    expect everyone_is_accepted()
+    if exit_code == 0 { expect_rotated() } else { finish() }
+  })
+}
+
+test "a change that undoes nothing doesn't stop a rotation" {
+  set_time_limit(300s)
+  with_services(() => {
+    name = each("web", "api")
+    exit_code = change_during(each(1..=reload_checks), name, _ => {
+      deploy(name, "{name}.second", text_of(name))
+      write_file("map.json", map_of([
+        entry("other", "elsewhere", "nowhere"),
+        entry("billing", "web cron web2", "api db api2"),
+      ]))
+    })
+
+    expect exit_code == 0
+    expect_rotated()
   })
 }
