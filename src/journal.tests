@@ -5,7 +5,9 @@ with scenarios
 
 fn on_machine(work: fn(TokenMap) fails Problem | io.Error) {
   scenarios.run(() => 0, autostart: false, () => main_host().run_function(() => {
-    work(TokenMap { file: "map.json", folder: ".", groups: [] }) catch e { panic("{e}") }
+    work(TokenMap { source: "map.json", file: "map.json", folder: ".", groups: [] }) catch e {
+      panic("{e}")
+    }
   }))
 }
 

@@ -34,7 +34,10 @@ pub fn run(map: TokenMap, group: Group, journal: Journal, timeout: Duration) {
 
   // Here and in each step, it's this token's files that are read.
   claim before survey.inspect(seen_map, seen_group) {
-    identical(seen_map, map) and seen_group == group
+    (identical(seen_map, map) and seen_group == group)
+      or any Job.refreshed(_) returned job {
+        identical(seen_map, job.map) and seen_group == job.group
+      }
   }
 
   // The tokens stay in the journal until every step is taken, and the files show it's finished.
@@ -57,9 +60,11 @@ pub fn run(map: TokenMap, group: Group, journal: Journal, timeout: Duration) {
 
   // A resumed rotation is recorded again, since the first run may have ended before its sync.
   journal.record(group.name, rotation)
-  Job { map, group, rotation, timeout }.take_all_steps()
+  started = Job { map, group, rotation, timeout }
+  started.take_all_steps()
 
-  if rotation.phase(survey.inspect(map, group).holdings) is not :all_saved {
+  ended = started.refreshed()
+  if rotation.phase(survey.inspect(ended.map, ended.group).holdings) is not :all_saved {
     fail Problem { message: "a file was changed back during the rotation" }
   }
 
@@ -114,7 +119,13 @@ fn Job.take_all_steps(self) {
     }
   }
 
-  claim before Job.take_step(job, _) { identical(job, self) }
+  // Each step goes by the map and the links as they are when it begins.
+  claim before Job.take_step(job, _) {
+    last Job.refreshed(first) returned fresh
+      and identical(first, self)
+      and identical(job, fresh)
+      and Job.refreshed.calls.size > Job.take_step.calls.size
+  }
 
   claim if succeeds {
     (every at in 0..@group.callers.size { Job.take_step(step: :switch(at)) returned _ })
@@ -123,9 +134,29 @@ fn Job.take_all_steps(self) {
       }
   }
 
-  for receiver in 0..@group.receivers.size { @take_step(:add(receiver)) }
-  for caller in 0..@group.callers.size { @take_step(:switch(caller)) }
-  for receiver in 0..@group.receivers.size { @take_step(:withdraw(receiver)) }
+  for receiver in 0..@group.receivers.size { @refreshed().take_step(:add(receiver)) }
+  for caller in 0..@group.callers.size { @refreshed().take_step(:switch(caller)) }
+  for receiver in 0..@group.receivers.size { @refreshed().take_step(:withdraw(receiver)) }
+}
+
+// The same job, with the map read and its links followed again. A deployment may have moved them
+// during a reload check.
+fn Job.refreshed(self) -> Job {
+  claim if succeeds {
+    (any token_map.load(from) returned map { from == @map.source and identical(result.map, map) })
+      and result.map.groups.has(result.group)
+      and result.group.is_written_like(@group)
+      and result.rotation == @rotation
+      and result.timeout == @timeout
+  }
+
+  map = token_map.load(@map.source)
+
+  // The steps that were taken say nothing of a service that has only just been named.
+  group = map.groups.first_where(each => each.is_written_like(@group))
+    else fail Problem { message: "the map's entry was changed during the rotation" }
+
+  Job { map, group, rotation: @rotation, timeout: @timeout }
 }
 
 fn Job.take_step(self, step: Step) {

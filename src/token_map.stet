@@ -25,8 +25,9 @@ pub data Service { label: Text, place: Place, reload: CommandLine }
 // The services that share one token.
 pub data Group { name: Text, callers: List<Service>, receivers: List<Service> }
 
-// `file` and `folder` are absolute, and have their links resolved.
-pub data TokenMap { file: Path, folder: Path, groups: List<Group> }
+// `source` is the map's path as the operator gave it. `file` and `folder` are absolute, and have
+// their links resolved.
+pub data TokenMap { source: Path, file: Path, folder: Path, groups: List<Group> }
 
 pub fn Place.path(self) -> Path { system.any_path(@file) }
 
@@ -47,7 +48,7 @@ pub fn load(path: Path) -> TokenMap {
   groups = written.tokens.entry_list().map(entry => resolve_group(entry.key, entry.value, folder))
   prove has_all_of(groups, written)
   check_callers(groups)
-  TokenMap { file: system.any_path(file), folder: system.any_path(folder), groups }
+  TokenMap { source: path, file: system.any_path(file), folder: system.any_path(folder), groups }
 }
 
 fn resolve_group(name: Str, entry: WrittenToken, folder: Str) -> Group {
@@ -129,6 +130,27 @@ pub fn TokenMap.group(self, name: Str) -> Group {
 
   @groups.first_where(group => group.name == name)
     else fail Problem { message: "the map has no token with that name. It has: {@names()}" }
+}
+
+// Whether the map writes the two in the same way, wherever their links lead.
+pub fn Group.is_written_like(self, other: Group) -> Bool {
+  @name == other.name
+    and are_alike(@callers, other.callers)
+    and are_alike(@receivers, other.receivers)
+}
+
+fn are_alike(these: [Service], those: [Service]) -> Bool {
+  claim result
+    == (these.size == those.size and every at, service in these {
+      service.label == those[at].label and service.reload == those[at].reload
+    })
+
+  if these.size != those.size { return false }
+  for at, service in these {
+    if service.label != those[at].label or service.reload != those[at].reload { return false }
+  }
+
+  true
 }
 
 fn TokenMap.names(self) -> Text { @groups.map(group => group.name).join(", ") }
