@@ -197,3 +197,49 @@ test "a change that undoes nothing doesn't stop a rotation" {
     expect_rotated()
   })
 }
+
+// Kills a rotation during the reload check with this number, after that step's save.
+fn stop_during(check: Int) {
+  _ = start_command(rotate_billing)
+  wait(1h * check - 30m)
+  kill()
+}
+
+// Gives these callers a token of their own in the map, with the same receivers.
+fn regroup(staying: Str, moving: Str) {
+  var entries: List<Text> = [entry("own", moving, "api db api2")]
+  if not staying.is_empty() { entries.push(entry("billing", staying, "api db api2")) }
+  write_file("map.json", map_of(entries))
+}
+
+fn expect_refusal(name: Str, message: Str) {
+  process = start_command("rotate map.json {name}")
+  expect process.wait_for_exit(24h) == 1
+  expect process.stderr() == "retoken: {name}: {message}\n"
+}
+
+const overlap = "the unfinished rotation of billing has the same tokens, so finish that first"
+
+test "a token that's renamed in mid-rotation isn't called rotated while its old value is listed" {
+  with_services(() => {
+    stop_during(6)
+    regroup("", "web cron web2")
+    expect_refusal("own", overlap)
+  })
+}
+
+test "another token's rotation doesn't withdraw the old token from a caller that hasn't reloaded" {
+  with_services(() => {
+    stop_during(4)
+    regroup("web web2", "cron")
+    expect_refusal("own", overlap)
+  })
+}
+
+test "a caller that's moved to another token before it has reloaded keeps the old one accepted" {
+  with_services(() => {
+    stop_during(5)
+    regroup("web web2", "cron")
+    expect_refusal("billing", "another token's caller presents the new token to api")
+  })
+}
