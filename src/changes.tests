@@ -243,3 +243,19 @@ test "a caller that's moved to another token before it has reloaded keeps the ol
     expect_refusal("billing", "another token's caller presents the new token to api")
   })
 }
+
+test "however a stopped rotation's callers are regrouped, they stay accepted and it can finish" {
+  set_time_limit(300s)
+  with_services(() => {
+    first_map = text_of("map.json")
+    stop_during(each(1..=reload_checks))
+    (staying, moving) = each(("web web2", "cron"), ("cron", "web web2"), ("", "web cron web2"))
+    regroup(staying, moving)
+    name = if staying.is_empty() { "own" } else { each("own", "billing") }
+    expect start_command("rotate map.json {name}").wait_for_exit(24h) == 1
+    expect everyone_is_accepted()
+
+    write_file("map.json", first_map)
+    finish()
+  })
+}
