@@ -29,6 +29,7 @@ pub type Obstacle =
   | unknown_token(caller: Size)
   | not_switched(caller: Size)
   | still_needed(receiver: Size)
+  | new_token_shared(receiver: Size)
   | old_token_back(receiver: Size)
 
 pub fn Holdings.has_file_for(self, step: Step) -> Bool {
@@ -167,6 +168,10 @@ pub fn Rotation.after(self, step: Step, was: Holdings) -> Holdings {
       edit list = now.receivers[receiver]
       if not list.listed.has(@new_token) { fail Obstacle.new_token_missing(receiver) }
       if list.needs_any(@old_tokens) { fail Obstacle.still_needed(receiver) }
+
+      // That caller may have been ours when it was switched, and still be running with an old
+      // token.
+      if list.needed_by_others.has(@new_token) { fail Obstacle.new_token_shared(receiver) }
       list.listed.retain(token => not @old_tokens.has(token))
     }
   }
@@ -217,9 +222,15 @@ spec fn is_ready_for(rotation: Rotation, step: Step, holdings: Holdings) -> Bool
     :withdraw(at) => (every token in holdings.callers { token == rotation.new_token })
       and holdings.receivers[at].listed.has(rotation.new_token)
       and every token in holdings.receivers[at].needed_by_others {
-        not rotation.old_tokens.has(token)
+        token != rotation.new_token and not rotation.old_tokens.has(token)
       }
   }
+}
+
+// Whether this rotation has begun on one of these lists, and has one of these callers' tokens.
+pub fn Rotation.overlaps(self, holdings: Holdings) -> Bool {
+  holdings.receivers.any(receiver => receiver.listed.has(@new_token))
+    and holdings.callers.any(token => @involves(token))
 }
 
 pub fn Rotation.involves(self, token: Token) -> Bool {

@@ -23,9 +23,9 @@ pub fn run(map: TokenMap, group: Group, journal: Journal, timeout: Duration) {
 
   // A restart goes on with the journal's tokens. New ones are only planned if it has none.
   claim before Journal.record(_, _, rotation) {
-    last Journal.unfinished(_, name) returned kept
-      and name == group.name
-      and (kept == rotation or (kept is none and plan returned rotation))
+    any Journal.unfinished(_, name) returned kept {
+      name == group.name and (kept == rotation or (kept is none and plan returned rotation))
+    }
   }
 
   claim before plan(found) {
@@ -55,6 +55,7 @@ pub fn run(map: TokenMap, group: Group, journal: Journal, timeout: Duration) {
     report.progress(group.name, "resuming at {unfinished.phase(found.holdings).title}")
     unfinished
   } else {
+    check_no_overlap(journal, found)
     plan(found)
   }
 
@@ -70,6 +71,18 @@ pub fn run(map: TokenMap, group: Group, journal: Journal, timeout: Duration) {
 
   journal.forget(group.name)
   report.progress(group.name, "rotated")
+}
+
+// A token may have been renamed or split while its rotation was stopped. Only that rotation knows
+// which old tokens are left, and that callers may still be running with them.
+fn check_no_overlap(journal: Journal, found: Survey) {
+  for name in journal.names() {
+    if journal.unfinished(name) is some(other) and other.overlaps(found.holdings) {
+      fail Problem {
+        message: "the unfinished rotation of {name} has the same tokens, so finish that first",
+      }
+    }
+  }
 }
 
 fn plan(found: Survey) -> Rotation {

@@ -98,6 +98,15 @@ test "a rotation doesn't begin if another token's caller needs the old one" {
   })
 }
 
+test "a stopped rotation doesn't hold up another token that shares its list" {
+  with_services(() => {
+    write_file("cron.broken", "")
+    expect run_command(rotate_billing).exit_code == 1
+    expect run_command("rotate map.json audit").exit_code == 0
+    expect text_of("api").contains("old-secret") and not text_of("api").contains("audit-secret")
+  })
+}
+
 test "callers that had different tokens end with the same one, and both old ones go" {
   with_services(() => {
     for side in ["", ".loaded"] {

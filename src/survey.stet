@@ -98,6 +98,8 @@ pub fn Survey.explain(self, obstacle: Obstacle) -> Text {
     :new_token_missing(at) => "{@receivers[at].service.label} no longer lists the new token"
     :unknown_token(at) => "{@callers[at].service.label} has neither the old token nor the new one"
     :not_switched(at) => "{@callers[at].service.label} no longer has the new token"
+    :new_token_shared(at) =>
+      "another token's caller presents the new token to {@receivers[at].service.label}"
     :old_token_back(at) => "{@receivers[at].service.label} lists the old token again"
     :still_needed(at) =>
       "another token's caller presents the same old token to {@receivers[at].service.label}"
