@@ -25,6 +25,12 @@ test "a setting that could be read in another way is refused" {
   expect read("K={value}\n", "K") fails :bad_value
 }
 
+test "what ends a value in a shell is only part of a token inside quotes" {
+  value = each("a,b;", "a;comment", "a&&b", "a|b", "a>b", "a<b", "(a,b", "a,b)")
+  expect read("export K={value}\n", "K") fails _
+  expect read("export K='{value}'\n", "K") == tokens(value.replace(",", " "))
+}
+
 test "only the value is rewritten" {
   expect rewritten("A=a\r\nexport K = \"a\" # a\r\nB=a", "K", "a b")
     == "A=a\r\nexport K = \"a,b\" # a\r\nB=a"
