@@ -8,6 +8,7 @@ pub table Flaw | message: Str {
   missing      | "no line sets it"
   repeated     | "more than one line sets it"
   bad_value    | "its value isn't a plain token, or a list of them with commas between"
+  needs_quotes | "its value has one of ; & | < > ( ), which may end it unless it's in quotes"
   bad_line     | "a line is neither a token nor a comment (does the map need a \"key\"?)"
   not_writable | "the new value wouldn't read back"
 }
@@ -43,6 +44,9 @@ pub fn write(contents: [u8], key: Text?, tokens: [Token]) -> List<u8> {
 data Span { from: Size, end: Size }
 
 const blanks = ascii_set(" \t\r")
+
+// A shell would end the value at one of these, and so wouldn't see a token that's added after it.
+const operators = ascii_set(";&|<>()")
 
 fn find_value(contents: [u8], key: Str) -> Span {
   var found: Span? = none, line_start = 0
@@ -80,6 +84,7 @@ fn value_span(line: [u8], start: Size) -> Span {
   var end = start
   for at in from..line.size {
     if line[at] == '#' and blanks.has(line[at - 1]) { break }
+    if operators.has(line[at]) { fail Flaw.needs_quotes }
     if not blanks.has(line[at]) { end = at + 1 }
   }
 

@@ -27,7 +27,7 @@ test "a setting that could be read in another way is refused" {
 
 test "what ends a value in a shell is only part of a token inside quotes" {
   value = each("a,b;", "a;comment", "a&&b", "a|b", "a>b", "a<b", "(a,b", "a,b)")
-  expect read("export K={value}\n", "K") fails _
+  expect read("export K={value}\n", "K") fails :needs_quotes
   expect read("export K='{value}'\n", "K") == tokens(value.replace(",", " "))
 }
 
