@@ -39,6 +39,11 @@ test "only the value is rewritten" {
   expect write(concat([[0xe9], "\nK=a"]), "K", tokens("b")) == concat([[0xe9], "\nK=b"])
 }
 
+test "the tokens that stay in a value keep their spaces, and get no others" {
+  expect rewritten("K='a '", "K", "a new") == "K='a ,new'"
+  expect rewritten("K='a,b, c'", "K", "a b c new") == "K='a,b, c,new'"
+}
+
 test "a file of tokens keeps its comments and its line endings" {
   expect read("# web\na\n\n  b \r\n", none) == tokens("a b")
   expect rewritten("a", none, "b") == "b"
