@@ -140,3 +140,21 @@ test "no byte of a settings file changes but those of the value" (
   expect read(contents, "K") == tokens("old other")
   expect rewritten(contents, "K", "other new") == "{start}other{separator}new{end}"
 }
+
+table Entry | text: Str {
+  plain     | "a"
+  leading   | " b"
+  trailing  | "c "
+  tabbed    | "\td\t"
+}
+
+test "a list's other entries keep every byte through a rotation" (first: Entry, rest: List<Entry>) {
+  others = ([first] + rest).map(entry => entry.text)
+  listed = others.join(" ")
+  at = each(1..=others.size)
+  (above, below) = (others[..at].join(","), others[at..].map(entry => ",{entry}").join(""))
+
+  added = rewritten("K='{above},old{below}'", "K", "{above} old {below} new".replace(",", " "))
+  expect added == "K='{above},old{below},new'"
+  expect rewritten(added, "K", "{listed} new") == "K='{above}{below},new'"
+}
