@@ -91,11 +91,27 @@ fn value_span(line: [u8], start: Size) -> Span {
   Span { from: min(from, end), end }
 }
 
+// The tokens that stay keep their spaces, which a service may take as part of them.
 fn write_value(contents: [u8], key: Str, tokens: [Token]) -> List<u8> {
   span = find_value(contents, key)
-  separator = if contents[span.from..span.end].contains(", ") { ", " } else { "," }
-  value = tokens.map(token => token.expose()).join(separator)
-  concat([contents[..span.from], value, contents[span.end..]])
+  entries = contents[span.from..span.end].split(',').list()
+  var edited = List<List<u8>>()
+  for at, entry in entries {
+    if Token.parse(entry.trim()) is some(token) and tokens.get(edited.size) == token {
+      has_become_first = at > 0 and edited.is_empty()
+      edited.push(if has_become_first { entry.trim_start() } else { entry })
+    }
+  }
+
+  is_spaced = entries.size > 1 and entries[1..].all(entry => entry.starts_with(" "))
+  for token in tokens[edited.size..] {
+    edited.push(concat([
+      if is_spaced and not edited.is_empty() { " " } else { "" },
+      token.expose(),
+    ]))
+  }
+
+  concat([contents[..span.from], edited.join(","), contents[span.end..]])
 }
 
 fn is_blank_or_comment(line: [u8]) -> Bool { line.trim().first() is none | some('#') }
