@@ -131,6 +131,22 @@ test "a temporary that has both live tokens is private, and is gone after the re
   })
 }
 
+test "a killed save's temporary is removed even if its edit has been made by hand" {
+  with_services(() => {
+    // Each run is killed one operation later than the last, until cron's new token is in one.
+    for operation in 1..=most_operations {
+      _ = sim.pause_at_file_operation(operation, 1m, () => run_command(rotate_billing), _ => kill())
+      if leftovers().any(name => name.starts_with(".cron") and text_of(name).size > 64) { break }
+    }
+
+    [temporary] = leftovers() else panic("expected one temporary")
+    write_file("cron", text_of(temporary))
+    _ = finish()
+    power_loss()
+    expect leftovers() == []
+  })
+}
+
 test "commands that run at the same time lock nobody out, and lose no edit" {
   set_time_limit(300s)
   commands = [rotate_billing, rotate_billing, "rotate map.json audit", "status map.json"]
