@@ -96,6 +96,7 @@ pub fn SettingsFile.save(self, tokens: [Token]) -> Bool {
   // It makes no backup, or any other file.
   claim never uses files except [
     file_changes.Snapshot.replace_if_unchanged,
+    file_changes.remove_temps,
     io.sync,
     io.sync_parent,
   ]
@@ -103,6 +104,8 @@ pub fn SettingsFile.save(self, tokens: [Token]) -> Bool {
   path = @service.place.path()
   {
     if tokens == @tokens {
+      remove_temporaries(@service)
+
       // An earlier run may have been killed between its rename and its sync.
       io.sync(path)
       io.sync_parent(path)
@@ -124,6 +127,12 @@ pub fn SettingsFile.save(self, tokens: [Token]) -> Bool {
       Problem(other) => other
     }
   }
+}
+
+// A save removes what a killed one left, but there's no save if someone has made its edit by hand.
+fn remove_temporaries(service: Service) {
+  // Someone else may keep the file up to date, in a folder that this user can't list.
+  _ = file_changes.remove_temps(service.place.folder()) catch io.Error { reason: :denied, .. } { 0 }
 }
 
 fn problem(service: Service, reason: Str) -> Problem {

@@ -6,7 +6,7 @@ import ./token_map { Place }
 with Fs, Disk, FileInfo, FileControl = FakeDisk.new(), Process = FakeProcess.new()
 
 fn api() -> Service {
-  Service { label: "api", place: Place { file: "api", key: "K" }, reload: ["true"] }
+  Service { label: "api", place: Place { file: "./api", key: "K" }, reload: ["true"] }
 }
 
 test "a save doesn't overwrite an edit that was made since the file was read" {

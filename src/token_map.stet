@@ -31,6 +31,8 @@ pub data TokenMap { source: Path, file: Path, folder: Path, groups: List<Group> 
 
 pub fn Place.path(self) -> Path { system.any_path(@file) }
 
+pub fn Place.folder(self) -> Path { system.any_path("{@file.cut_last('/').0}/") }
+
 pub fn load(path: Path) -> TokenMap {
   // Every service that the map names is there, in its role, with its key and its whole command.
   claim if succeeds {
