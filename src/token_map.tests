@@ -62,6 +62,11 @@ test "a settings file that's given as the map isn't quoted" {
   expect not refusal(each("K=secret", "secret", "\"secret\"", `{"K": "secret"}`)).contains("secret")
 }
 
+test "nor is a JSON file whose names are tokens" {
+  expect refusal(each(`{"secret": "web"}`, `{"tokens": {"secret": "web"}}`))
+    == "etc/map.json: it isn't a map, since it names no reload check"
+}
+
 test "a setting can't get a second job by being named with its export" {
   key = each("export K", "export  K", `export\tK`)
   second = entry("b", "web:L", "api").replace(`"L"`, "\"{key}\"")
