@@ -74,3 +74,18 @@ test "a setting can't get a second job by being named with its export" {
     == "etc/map.json: tokens.b.callers[0].key: should leave out the export"
   expect refusal(map_of([entry("a", "web:export", "api:exports")])) == "accepted"
 }
+
+table Wrapper | before: Str    | after: Str {
+  list        | "["            | "]"
+  tokens      | `{"tokens": `  | "}"
+  callers     | `{"callers": ` | "}"
+  secret      | `{"secret": `  | "}"
+  repeated    | `{"secret": `  | `, "secret": 1}`
+  unclosed    | `{"secret": `  | ""
+}
+
+test "no part of another program's JSON is quoted" (wrappers: List<Wrapper>) {
+  var text = each(`"secret"`, "secret", "\{}")
+  for wrapper in wrappers { text = "{wrapper.before}{text}{wrapper.after}" }
+  expect not refusal(text).contains("secret")
+}
