@@ -42,7 +42,15 @@ pub fn load(path: Path) -> TokenMap {
   file = io.real_path(path) catch e { fail Problem.of(e) }
   contents = io.read(path) catch e { fail Problem.of(e) }
   written = json.decode_strict<Written>(contents) catch e {
-    reason = if e.path.is_empty() { "{e}" } else { "{e.path}: {e.reason}" }
+    reason = if e.path.is_empty() {
+      "{e}"
+    } else if contents.contains("\"reload\"") {
+      "{e.path}: {e.reason}"
+    } else {
+      // This may be a service's own file, and the names in its path may be tokens.
+      "it isn't a map, since it names no reload check"
+    }
+
     fail Problem { message: "{path.display()}: {reason}" }
   }
 
