@@ -122,3 +122,18 @@ test "status notices a rotation whose token has been renamed" {
     )
   })
 }
+
+test "a path that leads to no file only holds up its own token" {
+  with_services(() => {
+    main_host()
+      .run_function(() => file_details.make_symlink("loop", "loop") catch e { panic("{e}") })
+    path = each("gone", "gone/db", "db/db", "loop", "loop/db", "x".repeat(5000), `a\u0000b`)
+    write_file(
+      "map.json",
+      machine.text_of("map.json").replace(`"file": "db"`, "\"file\": \"{path}\""),
+    )
+    result = run_command("status map.json")
+    expect result.exit_code == 1 and result.stdout == "audit: every caller is accepted\n"
+    expect run_command("rotate map.json audit").exit_code == 0
+  })
+}
