@@ -106,9 +106,10 @@ fn resolve(service: WrittenService, folder: Str) -> Service {
 
   spelled = if service.file.starts_with("/") { "{service.file}" } else { "{folder}{service.file}" }
   file = io.real_path(system.any_path(spelled)) catch e {
-    if e.reason is not :missing { fail Problem.of(e) }
+    // A path that we can't follow may lead to a list that another token shares.
+    if e.reason is not :missing | :not_folder | :invalid { fail Problem.of(e) }
 
-    // That's reported when the file is read, so that it doesn't hold up the map's other tokens.
+    // These lead to no file. That's reported when it's read, so as not to hold up the other tokens.
     spelled
   }
 
