@@ -137,3 +137,11 @@ test "a path that leads to no file only holds up its own token" {
     expect run_command("rotate map.json audit").exit_code == 0
   })
 }
+
+test "a name from the map can't add a line or a color to an error" {
+  with_services(() => {
+    write_file("map.json", machine.text_of("map.json").replace(`"db"`, `"d\n\u001b[31mb"`))
+    expect run_command("status map.json").stderr
+      == "retoken: billing: d\u{fffd}\u{fffd}[31mb: no such file or folder\n"
+  })
+}
