@@ -7,7 +7,9 @@ pub fn progress(name: Str, line: Str) {
   Console.print(printf.replace_control_chars("{name}: {line}"))
 }
 
-pub fn failure(problem: Problem) { io.print_error("retoken: {problem.message}") }
+pub fn failure(problem: Problem) {
+  io.print_error(printf.replace_control_chars("retoken: {problem.message}"))
+}
 
 pub fn failure_of(name: Str, problem: Problem) {
   failure(Problem { message: "{name}: {problem.message}" })
