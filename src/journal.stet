@@ -103,6 +103,15 @@ pub fn Journal.record(self, name: Str, rotation: Rotation) {
   claim never uses files except [io.save_private]
   claim if succeeds { io.save_private returned _ }
 
+  // What's saved has the new token and every old one.
+  claim before io.save_private(_, contents) {
+    last json.encode<Entry>(saved) returned text
+      and contents == text.bytes
+      and saved.new_token == rotation.new_token.expose()
+      and saved.old_tokens.size == rotation.old_tokens.size
+      and every at, token in rotation.old_tokens { saved.old_tokens[at] == token.expose() }
+  }
+
   entry = Entry {
     old_tokens: rotation.old_tokens.map(token => token.expose()),
     new_token: rotation.new_token.expose(),

@@ -68,6 +68,10 @@ fn rotate_token(map: TokenMap, name: Str, timeout: Duration) -> u8 {
 }
 
 fn run(command: Command) -> u8 {
+  claim if command is :status(_) {
+    rotate.run never called and journal.open_to_edit never called
+  }
+
   match command {
     :rotate(map, name, options) =>
       rotate_token(token_map.load(map.path()), name, options.timeout else forever)

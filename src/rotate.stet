@@ -176,7 +176,8 @@ fn Job.take_step(self, step: Step) {
   // What's saved locks nobody out, going by what the files held just before.
   claim before SettingsFile.save(file, tokens) {
     last survey.inspect(_, _) returned seen
-      and last Rotation.after(rotation, planned_step, _) returned planned
+      and last Rotation.after(rotation, planned_step, was) returned planned
+      and was == seen.holdings
       and rotation == @rotation
       and planned_step == step
       and phases.locks_nobody_out(seen.holdings, planned)
