@@ -25,6 +25,12 @@ test "a setting that could be read in another way is refused" {
   expect read("K={value}\n", "K") fails :bad_value
 }
 
+test "a key that a shell's declaration sets again is refused" {
+  expect read("K=a\nreadonly K=a\n", "K") fails _
+  harmless = each("readonly K", "export L=a # K=a", "declare -x KK=a", "# readonly K=a")
+  expect read("K=a\n{harmless}\n", "K") == tokens("a")
+}
+
 test "what ends a value in a shell is only part of a token inside quotes" {
   value = each("a,b;", "a;comment", "a&&b", "a|b", "a>b", "a<b", "(a,b", "a,b)")
   expect read("export K={value}\n", "K") fails :needs_quotes
