@@ -1,6 +1,6 @@
 #!/bin/sh
-# Services that read their files with a shell. Whatever mark comes after a token, a rotation either
-# refuses the file or keeps the caller accepted.
+# Services that read their files with a shell. A rotation either refuses such a file untouched, or
+# keeps the caller accepted.
 set -eu
 . "$(dirname "$0")/lib.sh"
 
@@ -11,24 +11,34 @@ case ,$TOKENS, in *,"${TOKEN:-unset}",*) ;; *) touch locked-out ;; esac
 touch confirmed'
 
 rotated=0
+try_files() {
+  printf '%s\n' "$1" > etc/web.env
+  printf '%s\n' "$2" > etc/api.env
+  rm -rf etc/map.json.rotations etc/locked-out etc/confirmed
+
+  # Leave out the files that a shell can't use to begin with.
+  (cd etc && ./reload) > /dev/null 2>&1 || true
+  if [ ! -e etc/confirmed ] || [ -e etc/locked-out ]; then return; fi
+
+  before=$(cat etc/*.env)
+  if "$PROGRAM" rotate etc/map.json billing > out 2>&1; then
+    rotated=$((rotated + 1))
+  else
+    [ "$(cat etc/*.env)" = "$before" ] || fail "$1: it stopped partway: $(cat out)"
+  fi
+  [ ! -e etc/locked-out ] || fail "$1: the caller was locked out"
+}
+
 for mark in '!' '"' '#' '$' % '&' '&&' "'" '(' ')' '*' + - . / : ';' '<' = '>' '?' @ '[' '\' ']' \
   '^' _ '`' '{' '|' '||' '}' '~' ' ' ' #' ' ;'; do
   for value in "old$mark" "old${mark}true" "'old$mark'"; do
-    printf 'export TOKEN=%s\n' "$value" > etc/web.env
-    printf 'export TOKENS=%s\n' "$value" > etc/api.env
-    rm -rf etc/map.json.rotations etc/locked-out etc/confirmed
+    try_files "export TOKEN=$value" "export TOKENS=$value"
+  done
+done
 
-    # Leave out the files that a shell can't use to begin with.
-    (cd etc && ./reload) > /dev/null 2>&1 || true
-    if [ ! -e etc/confirmed ] || [ -e etc/locked-out ]; then continue; fi
-
-    before=$(cat etc/*.env)
-    if "$PROGRAM" rotate etc/map.json billing > out 2>&1; then
-      rotated=$((rotated + 1))
-    else
-      [ "$(cat etc/*.env)" = "$before" ] || fail "TOKEN=$value: it stopped partway: $(cat out)"
-    fi
-    [ ! -e etc/locked-out ] || fail "TOKEN=$value: the caller was locked out"
+for command in export readonly 'declare -x' typeset; do
+  for words in TOKEN=old 'PORT=80 TOKEN=old' "TOKEN='old' PORT=80" TOKEN; do
+    try_files "$(printf 'TOKEN=old\n%s %s' "$command" "$words")" TOKENS=old
   done
 done
 
