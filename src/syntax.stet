@@ -7,6 +7,7 @@ import ./token { Token }
 pub table Flaw | message: Str {
   missing      | "no line sets it"
   repeated     | "more than one line sets it"
+  declared     | "a shell's declaration sets it, in another form than export KEY=value"
   bad_value    | "its value isn't a plain token, or a list of them with commas between"
   needs_quotes | "its value has one of ; & | < > ( ), which may end it unless it's in quotes"
   bad_line     | "a line is neither a token nor a comment (does the map need a \"key\"?)"
@@ -56,6 +57,8 @@ fn find_value(contents: [u8], key: Str) -> Span {
       if found is not none { fail Flaw.repeated }
       span = value_span(line, start)
       found = Span { from: line_start + span.from, end: line_start + span.end }
+    } else if is_declaration_of(line, key) {
+      fail Flaw.declared
     }
 
     line_start += line.size + 1
@@ -70,6 +73,18 @@ fn value_start(line: [u8], key: Str) -> Size? {
   name = line[..equals].trim()
   is_exported = name.words().list() is [first, second] and first == "export" and second == key
   if name == key or is_exported { equals + 1 } else { none }
+}
+
+// Whether the line is one such as `readonly KEY=a` or `export OTHER=b KEY=a`.
+fn is_declaration_of(line: [u8], key: Str) -> Bool {
+  command = line.words().first() else return false
+  if not ["export", "readonly", "declare", "typeset"].any(word => command == word) { return false }
+  for word in line.words() {
+    if word.starts_with("#") { break }
+    if word.starts_with("{key}=") { return true }
+  }
+
+  false
 }
 
 fn value_span(line: [u8], start: Size) -> Span {

@@ -26,7 +26,7 @@ test "a setting that could be read in another way is refused" {
 }
 
 test "a key that a shell's declaration sets again is refused" {
-  expect read("K=a\nreadonly K=a\n", "K") fails _
+  expect read("K=a\nreadonly K=a\n", "K") fails :declared
   harmless = each("readonly K", "export L=a # K=a", "declare -x KK=a", "# readonly K=a")
   expect read("K=a\n{harmless}\n", "K") == tokens("a")
 }
