@@ -1,9 +1,12 @@
 # Notes
 
 ## Open questions
-- **Which settings formats?** SPEC.md names none. For now they are `KEY=value` lines, and files that hold nothing but tokens. JSON and YAML settings are refused.
+- **Which settings formats?** SPEC.md names none. For now they are `KEY=value` lines, and files that hold nothing but tokens. JSON and YAML settings are refused. A file isn't run as a script, so a second assignment such as `test -e x && KEY=a` isn't seen, and its caller can be locked out. The alternative is to refuse every line that isn't a plain setting or a comment.
 - **Who are "others"?** For now, users who are neither a settings file's owner nor in its group or ACL. A temporary file has to get the settings file's permissions before it's renamed, so a file that everyone may read or write is refused.
-- **Should a rotation that has stopped be reversible?** For now it can only be finished.
+- **Should a rotation that has stopped be reversible?** For now it can only be finished. So if its tokens have been replaced by hand meanwhile, `rotate` lists its new token again before it stops at the first caller. It could refuse to resume instead.
+- **Where should the journal be?** For now it's beside the map's real file. If the map moves while a rotation is stopped, as when a deployment changes a link, MAP.rotations has to be moved too. Otherwise the next rotation starts afresh, and may leave the first old token accepted with no warning. A fixed folder, or an option that names one, would avoid that.
+- **Should a map that others can edit be refused?** It chooses what's run, but for now its permissions aren't checked.
+- **Is a caller that leaves the map gone?** For now it is, even if it was switched and never confirmed its reload. The alternative is to record the callers in the journal.
 
 ## Rules that must always hold
 1. Wherever a rotation stops, even at a kill or a power cut, each caller's file holds a token that all its receivers list.
@@ -16,16 +19,20 @@
 
 ## Other rules
 - A rotation doesn't begin if a caller is already locked out, or if another token's caller presents the same value to one of its lists.
+- Nor does it begin if another name's unfinished rotation is replacing its callers' tokens on one of its lists, as after a renaming, or if any entry in MAP.rotations is damaged.
+- No old token is withdrawn from a list while another token's caller presents it, or the new one, to that list.
 - The old tokens are whatever the callers present when a rotation begins. Any other token in a list stays.
 - A rotation stops at a caller that has neither an old token nor the new one. To go on, put the old one back. Removing MAP.rotations/NAME abandons the rotation, and the tokens that no caller then presents have to be withdrawn by hand.
 - `rotate` finishes an unfinished rotation in place of starting one, however long ago that began.
-- A file that can't be used holds up its own token. If it's a caller's, it also holds up the tokens that share a list with that one.
+- A file that can't be used holds up its own token. If it's a caller's, it also holds up the tokens that share a list with that one. A path that the user may not follow holds up the whole map, since it could lead to a shared list.
 - Unless it's run as root, a rotation stops at a file that it has to change and that another user owns, since the save would take the file from them.
 - One setting can't present two tokens, or both present and accept. A `key` in the map is refused if it is written as `export KEY`, which could hide that. Services may share a file, and tokens may share a list.
-- A token is printable ASCII without spaces, quotes, backticks, commas, `#`, `$`, `\`, brackets or braces, and has `=` only at its end. A key that's set twice is refused.
+- A token is printable ASCII without spaces, quotes, backticks, commas, `#`, `$`, `\`, brackets or braces, and has `=` only at its end. A key is refused if two lines set it, or if a shell's declaration sets it in another form than `export KEY=value`. A value that has one of `;&|<>()` needs quotes.
+- A new token goes at the end of a list, after a space only if every comma there has one.
 - A token's name has only letters, digits, `-` and `_`.
 - One rotation of a map runs at a time. Another command waits 2 seconds for it, and then exits with 1.
 - A reload check has no time limit without `--timeout`. One that's cut short is killed with all that it started, and one that exits may leave a service running.
-- A kill can leave a hidden temporary file beside a settings file, open to nobody who can't read that file. The file's next save removes it. That's in the restart, unless the edit has been made by hand meanwhile.
-- The map is read, and its links are followed, once, when a command starts.
+- A kill can leave a hidden temporary file beside a settings file, open to nobody who couldn't read that file at the time. The restart removes it, and may remove other abandoned saves in that folder.
+- The map is read, and its links are followed, before each step. A rotation stops if its own token's entry has changed, and a restart goes on with the new entry.
+- A mistake in the map is only located by name if the file has a `"reload"` in it, since another file's names may be tokens.
 - MAP.rotations is refused unless it's a folder that only the running user can open.
