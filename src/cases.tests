@@ -1,0 +1,93 @@
+// The owner's cases, on a machine with web.env and api.env. Every file starts with mode 600.
+import io
+import server/scenarios { CommandResult, read_file, run_command, write_file }
+import ./machine { set_mode, text_of }
+import ./main
+
+with scenarios
+
+const rotate_billing = "rotate map.json billing"
+
+fn with_files(files: [(Str, Str)], scene: fn()) {
+  scenarios.run(main.main, autostart: false, other_programs: name => stand_in(name), () => {
+    put_files(files)
+    scene()
+  })
+}
+
+fn put_files(files: [(Str, Str)]) {
+  for (name, contents) in files {
+    write_file(name, contents)
+    set_mode(name, 0o600)
+  }
+}
+
+// Stands in for the programs that the maps name, and leaves the file "checked" behind.
+fn stand_in(program: Str) -> u8 {
+  {
+    io.save("checked", "")
+    match program {
+      "true" => 0
+      else => panic("there's no {program}")
+    }
+  } catch e {
+    panic("{e}")
+  }
+}
+
+fn service(file: Str, key: Str, reload: Str = "true") -> Text {
+  words = reload.words().map(word => "\"{word}\"").join(", ")
+  "\{\"file\": \"{file}\", \"key\": \"{key}\", \"reload\": [{words}]}"
+}
+
+fn billing(callers: Str, receivers: Str) -> Text {
+  "\"tokens\": \{\"billing\": \{\"callers\": [{callers}], \"receivers\": [{receivers}]}}"
+}
+
+fn simple_map(web_check: Str = "true", api_check: Str = "true") -> Text {
+  web = service("web.env", "BILLING_TOKEN", web_check)
+  "\{{billing(web, service("api.env", "ACCEPTED", api_check))}}\n"
+}
+
+const first_list = "ACCEPTED=someone-else,first-token\n"
+
+test "a caller's file that sets its key again later in a line is refused" {
+  web =
+    "BILLING_TOKEN=first-token\n{each("test -e prod &&", "PORT=80;")} BILLING_TOKEN=first-token\n"
+  with_files([("map.json", simple_map()), ("api.env", first_list), ("web.env", web)], () => {
+    expect run_command(rotate_billing) == CommandResult {
+      exit_code: 1,
+      stderr: "retoken: billing: web.env (BILLING_TOKEN): more than one line sets it\n",
+    }
+
+    expect text_of("web.env") == web and text_of("api.env") == first_list
+    expect read_file("checked") is none
+  })
+}
+
+test "a section, a longer name, a comment or a use of the key doesn't set it again" {
+  web = """
+    [billing]
+    OLD_BILLING_TOKEN=x
+    app.BILLING_TOKEN=y
+    # BILLING_TOKEN=older
+    PORT=80 # BILLING_TOKEN=older
+    BILLING_TOKEN=first-token
+    HEADER="Bearer $BILLING_TOKEN"
+
+    """
+  with_files([("map.json", simple_map()), ("api.env", first_list), ("web.env", web)], () => {
+    expect run_command(rotate_billing) == CommandResult {
+      stdout: """
+        billing: api.env (ACCEPTED): new token added, and reloaded
+        billing: web.env (BILLING_TOKEN): switched, and reloaded
+        billing: api.env (ACCEPTED): old token withdrawn, and reloaded
+        billing: rotated
+
+        """,
+    }
+
+    token = text_of("api.env").trim().trim_prefix("ACCEPTED=someone-else,")
+    expect token.size == 64 and text_of("web.env") == web.replace("first-token", token)
+  })
+}
