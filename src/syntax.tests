@@ -31,6 +31,54 @@ test "a key that a shell's declaration sets again is refused" {
   expect read("K=a\n{harmless}\n", "K") == tokens("a")
 }
 
+// Expects this line to be refused above and below the setting, or else to be passed over.
+fn expect_sets_again(line: [u8], sets_again: Bool) {
+  for contents in [concat([line, "\nK=a\n"]), concat(["K=a\n", line])] {
+    if sets_again {
+      expect read(contents, "K") fails :repeated
+    } else {
+      expect read(contents, "K") == tokens("a")
+    }
+  }
+}
+
+test "the key is set again after any byte but those that make it part of a longer name" {
+  in_names = "abcdefghijklmnopqrstuvwxyzABCDEFGHIJKLMNOPQRSTUVWXYZ0123456789_.-"
+  for byte in 0..256 {
+    for sign in ["=", "+="] {
+      expect_sets_again(concat(["x", [u8(byte)], "K{sign}b"]), not in_names.bytes.has(u8(byte)))
+    }
+  }
+}
+
+table Phrase  | text: Str   | sets_key: Bool {
+  assignment  | "K=b"       | true
+  addition    | "K+=b"      | true
+  emptying    | "K="        | true
+  after_hash  | "L=1#;K=b"  | true
+  in_value    | "L=K=b"     | true
+  after_other | "KK=1;K=b"  | true
+  other_name  | "KK=b"      | false
+  other_sign  | "K++=b"     | false
+  use         | "L=$K"      | false
+  section     | "[K]"       | false
+  comparison  | "[ K = b ]" | false
+  comment     | "#K=b"      | false
+}
+
+test "a line sets the key again if any part of it before a comment does" (
+  first: Phrase,
+  rest: List<Phrase>,
+) {
+  phrases = [first] + rest
+  line = phrases.map(phrase => phrase.text).join(each(" ", "\t"))
+  code = phrases[..phrases.find(:comment) else phrases.size]
+
+  // A line that began with `K=` would be taken for the setting itself.
+  start = if line.starts_with("K=") { ": " } else { "" }
+  expect_sets_again(start + line, code.any(phrase => phrase.sets_key))
+}
+
 test "what ends a value in a shell is only part of a token inside quotes" {
   value = each("a,b;", "a;comment", "a&&b", "a|b", "a>b", "a<b", "(a,b", "a,b)")
   expect read("export K={value}\n", "K") fails :needs_quotes

@@ -42,4 +42,14 @@ for command in export readonly 'declare -x' typeset; do
   done
 done
 
+# Wherever a shell takes an assignment, above or below the setting, in either file.
+for form in 'true && %s' 'false || %s' 'true&&%s' 'PORT=80; %s' 'PORT=80;%s' 'PORT=80 %s' \
+  'PORT=8#0 %s' 'if true; then %s; fi' '{ %s; }' 'case a in a)%s;; esac' 'for n in 1; do %s; done' \
+  'f() { %s; }; f' 'eval "%s"' "eval '%s'" 'command export %s' '! %s || true' 'true # %s'; do
+  again=$(printf "$form" TOKEN=old)
+  try_files "$(printf 'TOKEN=old\n%s' "$again")" TOKENS=old
+  try_files "$(printf '%s\nTOKEN=old' "$again")" TOKENS=old
+  try_files TOKEN=old "$(printf "TOKENS=old\n$form" TOKENS=old)"
+done
+
 [ "$rotated" -ge 50 ] || fail "only $rotated of the files were rotated"
