@@ -1,7 +1,6 @@
 # Notes
 
 ## Open questions
-- **Which settings formats?** SPEC.md names none. For now they are `KEY=value` lines, and files that hold nothing but tokens. JSON and YAML settings are refused. A file isn't run as a script, so a second assignment such as `test -e x && KEY=a` isn't seen, and its caller can be locked out. The alternative is to refuse every line that isn't a plain setting or a comment.
 - **Who are "others"?** For now, users who are neither a settings file's owner nor in its group or ACL. A temporary file has to get the settings file's permissions before it's renamed, so a file that everyone may read or write is refused.
 - **Should a rotation that has stopped be reversible?** For now it can only be finished. So if its tokens have been replaced by hand meanwhile, `rotate` lists its new token again before it stops at the first caller. It could refuse to resume instead.
 - **Where should the journal be?** For now it's beside the map's real file. If the map moves while a rotation is stopped, as when a deployment changes a link, MAP.rotations has to be moved too. Otherwise the next rotation starts afresh, and may leave the first old token accepted with no warning. A fixed folder, or an option that names one, would avoid that.
@@ -27,7 +26,8 @@
 - A file that can't be used holds up its own token. If it's a caller's, it also holds up the tokens that share a list with that one. A path that the user may not follow holds up the whole map, since it could lead to a shared list.
 - Unless it's run as root, a rotation stops at a file that it has to change and that another user owns, since the save would take the file from them.
 - One setting can't present two tokens, or both present and accept. A `key` in the map is refused if it is written as `export KEY`, which could hide that. Services may share a file, and tokens may share a list.
-- A token is printable ASCII without spaces, quotes, backticks, commas, `#`, `$`, `\`, brackets or braces, and has `=` only at its end. A key is refused if two lines set it, or if a shell's declaration sets it in another form than `export KEY=value`. A value that has one of `;&|<>()` needs quotes.
+- A token is printable ASCII without spaces, quotes, backticks, commas, `#`, `$`, `\`, brackets or braces, and has `=` only at its end. A value that has one of `;&|<>()` needs quotes.
+- A key is refused if a shell's declaration sets it in another form than `export KEY=value`. In the search for a second assignment, only ASCII letters make a longer name, and a blank is a space, a tab or a carriage return.
 - A new token goes at the end of a list, after a space only if every comma there has one.
 - A token's name has only letters, digits, `-` and `_`.
 - One rotation of a map runs at a time. Another command waits 2 seconds for it, and then exits with 1.

@@ -50,7 +50,7 @@ const blanks = ascii_set(" \t\r")
 const operators = ascii_set(";&|<>()")
 
 fn find_value(contents: [u8], key: Str) -> Span {
-  var found: Span? = none, line_start = 0
+  var found: Span? = none, is_set_elsewhere = false, line_start = 0
   for line in contents.split('\n') {
     if value_start(line, key) is some(start) {
       // Programs disagree about whether the first or the last one counts.
@@ -59,11 +59,14 @@ fn find_value(contents: [u8], key: Str) -> Span {
       found = Span { from: line_start + span.from, end: line_start + span.end }
     } else if is_declaration_of(line, key) {
       fail Flaw.declared
+    } else if may_set(line, key) {
+      is_set_elsewhere = true
     }
 
     line_start += line.size + 1
   }
 
+  if found is not none and is_set_elsewhere { fail Flaw.repeated }
   found else fail Flaw.missing
 }
 
@@ -85,6 +88,23 @@ fn is_declaration_of(line: [u8], key: Str) -> Bool {
   }
 
   false
+}
+
+// Whether `KEY=` or `KEY+=` is anywhere before the line's comment, as in `test -e x && KEY=a`.
+fn may_set(line: [u8], key: Str) -> Bool {
+  for at, byte in line {
+    if byte == '#' and (at == 0 or blanks.has(line[at - 1])) { break }
+    if at > 0 and is_part_of_name(line[at - 1]) { continue }
+    if line[at..].strip_prefix(key) is some(rest) and rest is ['=', ..] | ['+', '=', ..] {
+      return true
+    }
+  }
+
+  false
+}
+
+fn is_part_of_name(byte: u8) -> Bool {
+  byte.is_letter() or byte.is_digit() or byte is '_' | '.' | '-'
 }
 
 fn value_span(line: [u8], start: Size) -> Span {

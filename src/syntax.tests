@@ -11,7 +11,7 @@ test "a value may be quoted, exported, spaced or followed by a comment" {
     "  K = a,b  # the list",
     "export K='a,b'",
     "export\tK=\"a, b\" # c",
-    "#K=x\nKK=y\nXK=z\nK=a,b\nL=K=c\n",
+    "#K=x\nKK=y\nXK=z\nK=a,b\nL=$K\n",
   )
   expect read(line, "K") == tokens("a b")
 }
@@ -176,7 +176,7 @@ table OtherLine | text: Str {
   same_value    | "L=old,other\n"
   longer_key    | "KK=old\r\n"
   suffix        | "export XK='old'\n"
-  in_value      | "L=K=old\n"
+  in_value      | "L=$K,old\n"
   comment       | "# K=old\n"
   not_ours      | "[é] \"$ \n"
   empty         | "\n"
