@@ -1,6 +1,6 @@
 // The owner's cases, on a machine with web.env and api.env. Every file starts with mode 600.
 import io
-import server/scenarios { CommandResult, read_file, run_command, write_file }
+import server/scenarios { CommandResult, read_file, remove_file, run_command, write_file }
 import ./machine { set_mode, text_of }
 import ./main
 
@@ -28,6 +28,7 @@ fn stand_in(program: Str) -> u8 {
     io.save("checked", "")
     match program {
       "true" => 0
+      "test" => if io.exists("./{Env.args()[1]}") { 0 } else { 1 }
       else => panic("there's no {program}")
     }
   } catch e {
@@ -89,5 +90,39 @@ test "a section, a longer name, a comment or a use of the key doesn't set it aga
 
     token = text_of("api.env").trim().trim_prefix("ACCEPTED=someone-else,")
     expect token.size == 64 and text_of("web.env") == web.replace("first-token", token)
+  })
+}
+
+const added = "billing: api.env (ACCEPTED): new token added, and reloaded\n"
+
+fn with_map(map: Str, scene: fn()) {
+  web = "BILLING_TOKEN=first-token\n"
+  with_files([("map.json", map), ("api.env", first_list), ("web.env", web)], scene)
+}
+
+// Rotates until web's check fails, after its first switch.
+fn stop_at_web(command: Str = rotate_billing) {
+  result = run_command(command)
+  expect result.exit_code == 1 and result.stdout == added and result.stderr.contains("exited")
+  remove_file("checked")
+}
+
+test "a restart doesn't list its token again after the tokens were replaced by hand" {
+  with_map(simple_map(web_check: "test -e web-is-up"), () => {
+    stop_at_web()
+    (api, web) = ("ACCEPTED=someone-else,by-hand\n", "BILLING_TOKEN=by-hand\n")
+    put_files([("api.env", api), ("web.env", web), ("web-is-up", "")])
+    result = run_command(rotate_billing)
+    expect text_of("api.env") == api and text_of("web.env") == web
+    expect read_file("checked") is none
+    expect result == CommandResult {
+      exit_code: 1,
+      stderr: "retoken: billing: web.env (BILLING_TOKEN) has neither the old token nor the new one. "
+        + "To abandon the rotation, remove /here/map.json.rotations/billing, "
+        + "and withdraw by hand any of its tokens that no caller presents\n",
+    }
+
+    remove_file("map.json.rotations/billing")
+    expect run_command(rotate_billing).exit_code == 0
   })
 }
