@@ -205,6 +205,23 @@ fn stop_during(check: Int) {
   kill()
 }
 
+test "wherever a rotation stopped, a restart does nothing if any caller has an unknown token" {
+  set_time_limit(300s)
+  with_services(() => {
+    stop_during(each(1..=reload_checks))
+    for name in ["api", "db"] { write_file("{name}.first", "old-secret\nby-hand\n") }
+    caller = each("web", "cron")
+    write_file("{caller}.first", "by-hand\n")
+    before = copies(callers + receivers)
+
+    // A check would take an hour.
+    process = start_command(rotate_billing)
+    expect process.wait_for_exit(1m) == 1 and process.stdout() == ""
+    expect process.stderr().starts_with("retoken: billing: {caller} has neither")
+    expect copies(callers + receivers) == before
+  })
+}
+
 // Gives these callers a token of their own in the map, with the same receivers.
 fn regroup(staying: Str, moving: Str) {
   var entries: List<Text> = [entry("own", moving, "api db api2")]

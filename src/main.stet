@@ -12,8 +12,9 @@ import ./settings_file
 import ./status
 import ./token_map { TokenMap }
 
-// The claims in src/rotate.stet can't be bypassed by another way to a settings file.
+// The claims in src/rotate.stet can't be bypassed by another way to a settings file or a check.
 claim never uses settings_file.SettingsFile.save except [rotate.Job.take_step]
+claim never uses reload.confirm except [rotate.Job.take_step]
 claim never uses rotate.Job.take_step except [rotate.Job.take_all_steps]
 claim never uses rotate.Job.take_all_steps except [rotate.run]
 claim never uses journal.Journal.forget except [rotate.run]

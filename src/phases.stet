@@ -110,6 +110,12 @@ pub spec fn is_finished(rotation: Rotation, holdings: Holdings) -> Bool {
     }
 }
 
+pub spec fn knows_every_caller(rotation: Rotation, holdings: Holdings) -> Bool {
+  every token in holdings.callers {
+    token == rotation.new_token or rotation.old_tokens.has(token)
+  }
+}
+
 // Returns what the files should hold after the step. It doesn't rely on the earlier steps having
 // been taken, since anyone may have edited the files since. A step is safe to repeat.
 pub fn Rotation.after(self, step: Step, was: Holdings) -> Holdings {

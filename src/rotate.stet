@@ -28,6 +28,19 @@ pub fn run(map: TokenMap, group: Group, journal: Journal, timeout: Duration) {
     }
   }
 
+  // Nothing is saved, run or printed unless the first look at the files found every caller on an
+  // old token or the new one.
+  claim before Journal.record(_, _, rotation) {
+    last survey.inspect(_, _) returned seen and phases.knows_every_caller(rotation, seen.holdings)
+  }
+
+  claim before report.progress(_, _) {
+    Journal.record returned _
+      or (last survey.inspect(_, _) returned seen
+        and last Journal.unfinished(_, _) returned some(kept)
+        and phases.knows_every_caller(kept, seen.holdings))
+  }
+
   claim before plan(found) {
     last survey.inspect(_, _) returned seen and identical(found, seen)
   }
