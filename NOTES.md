@@ -2,7 +2,6 @@
 
 ## Open questions
 - **Who are "others"?** For now, users who are neither a settings file's owner nor in its group or ACL. A temporary file has to get the settings file's permissions before it's renamed, so a file that everyone may read or write is refused.
-- **Should a rotation that has stopped be reversible?** For now it can only be finished. So if its tokens have been replaced by hand meanwhile, `rotate` lists its new token again before it stops at the first caller. It could refuse to resume instead.
 - **Where should the journal be?** For now it's beside the map's real file. If the map moves while a rotation is stopped, as when a deployment changes a link, MAP.rotations has to be moved too. Otherwise the next rotation starts afresh, and may leave the first old token accepted with no warning. A fixed folder, or an option that names one, would avoid that.
 - **Should a map that others can edit be refused?** It chooses what's run, but for now its permissions aren't checked.
 - **Is a caller that leaves the map gone?** For now it is, even if it was switched and never confirmed its reload. The alternative is to record the callers in the journal.
@@ -15,13 +14,14 @@
 5. Tokens never appear in reports, or in temporary files that others can read.
 6. The rest of a settings file is left alone: its other settings, other callers' tokens, comments, owner and permissions, including its ACL.
 7. A list gains no token but the new one.
+8. A restart that finds a caller on an unknown token changes no file and runs no check.
 
 ## Other rules
 - A rotation doesn't begin if a caller is already locked out, or if another token's caller presents the same value to one of its lists.
 - Nor does it begin if another name's unfinished rotation is replacing its callers' tokens on one of its lists, as after a renaming, or if any entry in MAP.rotations is damaged.
 - No old token is withdrawn from a list while another token's caller presents it, or the new one, to that list.
 - The old tokens are whatever the callers present when a rotation begins. Any other token in a list stays.
-- A rotation stops at a caller that has neither an old token nor the new one. To go on, put the old one back. Removing MAP.rotations/NAME abandons the rotation, and the tokens that no caller then presents have to be withdrawn by hand.
+- A running rotation stops when it comes to switch a caller that has neither an old token nor the new one.
 - `rotate` finishes an unfinished rotation in place of starting one, however long ago that began.
 - A file that can't be used holds up its own token. If it's a caller's, it also holds up the tokens that share a list with that one. A path that the user may not follow holds up the whole map, since it could lead to a shared list.
 - Unless it's run as root, a rotation stops at a file that it has to change and that another user owns, since the save would take the file from them.

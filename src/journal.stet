@@ -80,8 +80,10 @@ pub fn Journal.names(self) -> List<Text> {
   names.filter(name => not file_trees.is_unfinished(name))
 }
 
+pub fn Journal.path_of(self, name: Str) -> Path { "{@folder}/{name}" }
+
 pub fn Journal.unfinished(self, name: Str) -> Rotation? {
-  path: Path = "{@folder}/{name}"
+  path = @path_of(name)
   contents = io.read(path) catch e {
     if e.reason is :missing { return none }
     fail Problem.of(e)
@@ -117,11 +119,11 @@ pub fn Journal.record(self, name: Str, rotation: Rotation) {
     new_token: rotation.new_token.expose(),
   }
 
-  io.save_private("{@folder}/{name}", json.encode(entry)) catch e { fail Problem.of(e) }
+  io.save_private(@path_of(name), json.encode(entry)) catch e { fail Problem.of(e) }
 }
 
 pub fn Journal.forget(self, name: Str) {
   claim never uses files except [io.remove]
 
-  io.remove("{@folder}/{name}") catch e { fail Problem.of(e) }
+  io.remove(@path_of(name)) catch e { fail Problem.of(e) }
 }

@@ -65,6 +65,7 @@ pub fn run(map: TokenMap, group: Group, journal: Journal, timeout: Duration) {
 
   found = survey.inspect(map, group)
   rotation = if journal.unfinished(group.name) is some(unfinished) {
+    check_resumable(unfinished, found, journal.path_of(group.name))
     report.progress(group.name, "resuming at {unfinished.phase(found.holdings).title}")
     unfinished
   } else {
@@ -84,6 +85,19 @@ pub fn run(map: TokenMap, group: Group, journal: Journal, timeout: Duration) {
 
   journal.forget(group.name)
   report.progress(group.name, "rotated")
+}
+
+// If the tokens have been replaced by hand, the first step would list a discarded one again.
+fn check_resumable(rotation: Rotation, found: Survey, entry: Path) {
+  claim succeeds == phases.knows_every_caller(rotation, found.holdings)
+
+  if found.holdings.callers.find_where(token => not rotation.involves(token)) is some(at) {
+    fail Problem {
+      message: "{found.explain(:unknown_token(at))}. "
+        + "To abandon the rotation, remove {entry.display()}, "
+        + "and withdraw by hand any of its tokens that no caller presents",
+    }
+  }
 }
 
 // A token may have been renamed or split while its rotation was stopped. Only that rotation knows
