@@ -1,4 +1,5 @@
 // The owner's cases, on a machine with web.env and api.env. Every file starts with mode 600.
+import file_details
 import io
 import server/scenarios { CommandResult, read_file, remove_file, run_command, write_file }
 import ./machine { set_mode, text_of }
@@ -29,6 +30,10 @@ fn stand_in(program: Str) -> u8 {
     match program {
       "true" => 0
       "test" => if io.exists("./{Env.args()[1]}") { 0 } else { 1 }
+      "chmod" => {
+        file_details.chmod("./{Env.args()[1]}", 0o602)
+        0
+      }
       else => panic("there's no {program}")
     }
   } catch e {
@@ -124,5 +129,26 @@ test "a restart doesn't list its token again after the tokens were replaced by h
 
     remove_file("map.json.rotations/billing")
     expect run_command(rotate_billing).exit_code == 0
+  })
+}
+
+const open_map = "map.json: every user may write /here/map.json (try chmod o-w)\n"
+
+test "a map that every user may write isn't obeyed" {
+  with_map(simple_map(), () => {
+    set_mode("map.json", 0o666)
+    expect run_command(each(rotate_billing, "status map.json"))
+      == CommandResult { exit_code: 2, stderr: "retoken: {open_map}" }
+    expect text_of("api.env") == first_list and read_file("checked") is none
+  })
+}
+
+test "a rotation stops if its map is opened to every user" {
+  with_map(simple_map(api_check: "chmod o+w map.json"), () => {
+    expect run_command(rotate_billing)
+      == CommandResult { exit_code: 1, stdout: added, stderr: "retoken: billing: {open_map}" }
+    expect text_of("web.env") == "BILLING_TOKEN=first-token\n"
+    expect run_command("status map.json")
+      == CommandResult { exit_code: 2, stderr: "retoken: {open_map}" }
   })
 }
