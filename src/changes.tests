@@ -198,6 +198,23 @@ test "a change that undoes nothing doesn't stop a rotation" {
   })
 }
 
+test "whenever the map is opened to every user, no further step is taken" {
+  set_time_limit(300s)
+  with_services(() => {
+    check = each(1..=reload_checks)
+    process = start_command(rotate_billing)
+    wait(1h * check - 30m)
+    set_mode("map.json", 0o666)
+    before = ["web", "cron", "api", "db"].map(name => text_of(name))
+
+    // There's only time for the check that's running.
+    expect process.wait_for_exit(31m) == 1 and process.stderr().contains("map.json")
+    expect ["web", "cron", "api", "db"].map(name => text_of(name)) == before
+    set_mode("map.json", 0o664)
+    finish()
+  })
+}
+
 // Kills a rotation during the reload check with this number, after that step's save.
 fn stop_during(check: Int) {
   _ = start_command(rotate_billing)

@@ -1,4 +1,5 @@
 // The operator's map of which files present or accept each token.
+import file_details
 import io
 import json { Json }
 import system
@@ -37,6 +38,16 @@ pub fn load(path: Path) -> TokenMap {
   // Every service that the map names is there, in its role, with its key and its whole command.
   claim if succeeds {
     any json.decode_strict<Written>(_, _, _) returned written { has_all_of(result.groups, written) }
+  }
+
+  // What's decoded was read from a file that other users couldn't write. It's the open file that's
+  // asked, since a link may be moved at any time.
+  claim before json.decode_strict<Written>(contents, _, _) {
+    last io.File.read_all(opened, _) returned bytes
+      and contents == bytes
+      and last file_details.metadata_of<io.File>(asked) returned metadata
+      and identical(asked, opened)
+      and (metadata.mode & 0o002) == 0
   }
 
   file = io.real_path(path) catch e { fail Problem.of(e) }

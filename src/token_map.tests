@@ -89,3 +89,18 @@ test "no part of another program's JSON is quoted" (wrappers: List<Wrapper>) {
   for wrapper in wrappers { text = "{wrapper.before}{text}{wrapper.after}" }
   expect not refusal(text).contains("secret")
 }
+
+test "a map is refused just if every user may write its real file" {
+  _ = loaded(map_of([entry("a", "web", "api")]))
+  file_details.make_symlink("etc/map.json", "link")
+  for mode in 0o400..=0o777 {  // Those that let its owner read it.
+    file_details.chmod("etc/map.json", mode)
+    if mode % 8 is 2 | 3 | 6 | 7 {
+      expect load("link") fails Problem {
+        message: "link: every user may write /here/etc/map.json (try chmod o-w)",
+      }
+    } else {
+      expect load("link").groups.size == 1
+    }
+  }
+}
