@@ -3,7 +3,6 @@
 ## Open questions
 - **Who are "others"?** For now, users who are neither a settings file's owner nor in its group or ACL. A temporary file has to get the settings file's permissions before it's renamed, so a file that everyone may read or write is refused.
 - **Where should the journal be?** For now it's beside the map's real file. If the map moves while a rotation is stopped, as when a deployment changes a link, MAP.rotations has to be moved too. Otherwise the next rotation starts afresh, and may leave the first old token accepted with no warning. A fixed folder, or an option that names one, would avoid that.
-- **Should a map that others can edit be refused?** It chooses what's run, but for now its permissions aren't checked.
 - **Is a caller that leaves the map gone?** For now it is, even if it was switched and never confirmed its reload. The alternative is to record the callers in the journal.
 
 ## Rules that must always hold
@@ -15,6 +14,7 @@
 6. The rest of a settings file is left alone: its other settings, other callers' tokens, comments, owner and permissions, including its ACL.
 7. A list gains no token but the new one.
 8. A restart that finds a caller on an unknown token changes no file and runs no check.
+9. No check is run from a map that every user may write.
 
 ## Other rules
 - A rotation doesn't begin if a caller is already locked out, or if another token's caller presents the same value to one of its lists.

@@ -51,7 +51,7 @@ pub fn load(path: Path) -> TokenMap {
   }
 
   file = io.real_path(path) catch e { fail Problem.of(e) }
-  contents = io.read(path) catch e { fail Problem.of(e) }
+  contents = read_unless_open_to_all(path, file) catch io.Error(e) { fail Problem.of(e) }
   written = json.decode_strict<Written>(contents) catch e {
     reason = if e.path.is_empty() {
       "{e}"
@@ -70,6 +70,19 @@ pub fn load(path: Path) -> TokenMap {
   prove has_all_of(groups, written)
   check_callers(groups)
   TokenMap { source: path, file: system.any_path(file), folder: system.any_path(folder), groups }
+}
+
+const others_write = 0o002
+
+// Whoever can write the map chooses what's run.
+fn read_unless_open_to_all(path: Path, real_file: Str) -> List<u8> {
+  opened = io.open(path)
+  contents = opened.read_all()
+  if (file_details.metadata_of(opened).mode & others_write) != 0 {
+    fail Problem { message: "{path.display()}: every user may write {real_file} (try chmod o-w)" }
+  }
+
+  contents
 }
 
 fn resolve_group(name: Str, entry: WrittenToken, folder: Str) -> Group {
