@@ -106,8 +106,8 @@ fn with_map(map: Str, scene: fn()) {
 }
 
 // Rotates until web's check fails, after its first switch.
-fn stop_at_web(command: Str = rotate_billing) {
-  result = run_command(command)
+fn stop_at_web() {
+  result = run_command(rotate_billing)
   expect result.exit_code == 1 and result.stdout == added and result.stderr.contains("exited")
   remove_file("checked")
 }
@@ -150,5 +150,36 @@ test "a rotation stops if its map is opened to every user" {
     expect text_of("web.env") == "BILLING_TOKEN=first-token\n"
     expect run_command("status map.json")
       == CommandResult { exit_code: 2, stderr: "retoken: {open_map}" }
+  })
+}
+
+test "a stopped rotation is finished from a copy of a map that names its journal" {
+  callers = [
+    service("web.env", "A", "test -e web-is-up"),
+    service("web.env", "B"),
+    service("web.env", "C"),
+  ]
+  tokens = billing(callers.join(", "), service("api.env", "ACCEPTED"))
+  map = "\{\"journal\": \"state\", {tokens}}\n"
+  (api, web) = ("ACCEPTED=one,two,three\n", "A=one\nB=two\nC=three\n")
+  with_files([("map.json", map), ("api.env", api), ("web.env", web)], () => {
+    stop_at_web()
+    put_files([("next.json", map), ("web-is-up", "")])
+    expect run_command("status next.json").exit_code == 1
+    expect run_command("rotate next.json billing") == CommandResult {
+      stdout: """
+        billing: resuming at phase 2 of 3, switching the callers
+        billing: api.env (ACCEPTED): new token already listed, and reloaded
+        billing: web.env (A): already switched, and reloaded
+        billing: web.env (B): switched, and reloaded
+        billing: web.env (C): switched, and reloaded
+        billing: api.env (ACCEPTED): old token withdrawn, and reloaded
+        billing: rotated
+
+        """,
+    }
+
+    token = text_of("api.env").trim().trim_prefix("ACCEPTED=")
+    expect token.size == 64 and text_of("web.env") == "A={token}\nB={token}\nC={token}\n"
   })
 }
