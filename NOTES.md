@@ -2,7 +2,6 @@
 
 ## Open questions
 - **Who are "others"?** For now, users who are neither a settings file's owner nor in its group or ACL. A temporary file has to get the settings file's permissions before it's renamed, so a file that everyone may read or write is refused.
-- **Where should the journal be?** For now it's beside the map's real file. If the map moves while a rotation is stopped, as when a deployment changes a link, MAP.rotations has to be moved too. Otherwise the next rotation starts afresh, and may leave the first old token accepted with no warning. A fixed folder, or an option that names one, would avoid that.
 - **Is a caller that leaves the map gone?** For now it is, even if it was switched and never confirmed its reload. The alternative is to record the callers in the journal.
 
 ## Rules that must always hold
@@ -15,10 +14,11 @@
 7. A list gains no token but the new one.
 8. A restart that finds a caller on an unknown token changes no file and runs no check.
 9. No check is run from a map that every user may write.
+10. With a journal named in the map, a stopped rotation is finished from any copy of that map, and every old token is withdrawn.
 
 ## Other rules
 - A rotation doesn't begin if a caller is already locked out, or if another token's caller presents the same value to one of its lists.
-- Nor does it begin if another name's unfinished rotation is replacing its callers' tokens on one of its lists, as after a renaming, or if any entry in MAP.rotations is damaged.
+- Nor does it begin if another name's unfinished rotation is replacing its callers' tokens on one of its lists, as after a renaming, or if any entry in the journal is damaged.
 - No old token is withdrawn from a list while another token's caller presents it, or the new one, to that list.
 - The old tokens are whatever the callers present when a rotation begins. Any other token in a list stays.
 - A running rotation stops when it comes to switch a caller that has neither an old token nor the new one.
@@ -30,9 +30,10 @@
 - A key is refused if a shell's declaration sets it in another form than `export KEY=value`. In the search for a second assignment, only ASCII letters make a longer name, and a blank is a space, a tab or a carriage return.
 - A new token goes at the end of a list, after a space only if every comma there has one.
 - A token's name has only letters, digits, `-` and `_`.
-- One rotation of a map runs at a time. Another command waits 2 seconds for it, and then exits with 1.
+- One rotation runs at a time for each journal. Another command waits 2 seconds for it, and then exits with 1.
 - A reload check has no time limit without `--timeout`. One that's cut short is killed with all that it started, and one that exits may leave a service running.
 - A kill can leave a hidden temporary file beside a settings file, open to nobody who couldn't read that file at the time. The restart removes it, and may remove other abandoned saves in that folder.
 - The map is read, and its links are followed, before each step. A rotation stops if its own token's entry has changed, and a restart goes on with the new entry.
 - A mistake in the map is only located by name if the file has a `"reload"` in it, since another file's names may be tokens.
-- MAP.rotations is refused unless it's a folder that only the running user can open.
+- The journal is refused unless it's a folder, and not a link, that only the running user can open. Links on the way to it are followed once, when `rotate` starts. `rotate` makes it, and any missing folders above it, with mode 700.
+- A map may name MAP.rotations itself as its journal. If it names another, then any token's entry in MAP.rotations, even a damaged one, holds up the whole map. So does a rotation that's running there, or a MAP.rotations that can't be listed.

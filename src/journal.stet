@@ -1,7 +1,8 @@
 // Remembers which tokens an unfinished rotation is replacing, which the settings files can't say.
 // It doesn't record progress, so it can never disagree with them about that.
 //
-// Each token has a file in a private folder beside the map, for as long as its rotation lasts.
+// Each token has a file in a private folder, for as long as its rotation lasts. That's the folder
+// which the map names, or else one beside the map.
 import file_details
 import file_trees
 import io
@@ -24,16 +25,45 @@ const lock_wait = 2s
 
 const group_and_others = 0o077
 
-fn folder_of(map: TokenMap) -> Path { "{map.file}.rotations" }
+// Fails if the folder that the map names would hide a rotation in the one beside it.
+fn folder_of(map: TokenMap) -> Path {
+  beside: Path = "{map.file}.rotations"
+  named = map.journal else return beside
+  {
+    if io.is_same_file(named, beside) or not is_in_use(beside) { return named }
+  } catch io.Error(e) {
+    fail Problem.of(e)
+  }
+
+  fail Problem {
+    message: "{beside.display()} holds an unfinished rotation, "
+      + "so finish that before the map names another journal",
+  }
+}
+
+fn is_in_use(folder: Path) -> Bool {
+  if io.stat(folder)?.kind is not some(:folder) { return false }
+
+  // A rotation that has only just begun has the lock, but no file yet.
+  _lock = io.Folder.open_to_read(folder)
+      .lock(lock_wait, shared: true) catch io.Error { reason: :busy, .. } {
+    return true
+  }
+
+  not names_in(folder).is_empty()
+}
 
 pub fn open_to_edit(map: TokenMap) -> Journal {
-  folder = folder_of(map)
+  spelled = folder_of(map)
   {
-    if not io.exists(folder) { io.make_private_folders(folder) }
+    if not io.exists(spelled) { io.make_private_folders(spelled) }
+    check_private(spelled)
+
+    // The rotation keeps this folder, even if a link on the way to it is moved.
+    folder = token_map.without_links(spelled)
 
     // An earlier run may have been killed before it made the folder durable.
     io.sync_parent(folder)
-    check_private(folder)
     Journal { folder, lock: lock(io.Folder.open_to_edit(folder)) }
   } catch io.Error(e) {
     fail Problem.of(e)
@@ -75,8 +105,10 @@ fn check_private(folder: Path) {
 }
 
 // The tokens that have an unfinished rotation.
-pub fn Journal.names(self) -> List<Text> {
-  names = io.list_names(@folder) catch e { fail Problem.of(e) }
+pub fn Journal.names(self) -> List<Text> { names_in(@folder) }
+
+fn names_in(folder: Path) -> List<Text> {
+  names = io.list_names(folder) catch e { fail Problem.of(e) }
   names.filter(name => not file_trees.is_unfinished(name))
 }
 

@@ -5,7 +5,13 @@ with scenarios
 
 fn on_machine(work: fn(TokenMap) fails Problem | io.Error) {
   scenarios.run(() => 0, autostart: false, () => main_host().run_function(() => {
-    work(TokenMap { source: "map.json", file: "map.json", folder: ".", groups: [] }) catch e {
+    work(TokenMap {
+      source: "map.json",
+      file: "map.json",
+      folder: ".",
+      journal: none,
+      groups: [],
+    }) catch e {
       panic("{e}")
     }
   }))
@@ -32,7 +38,7 @@ test "a damaged entry is neither quoted nor taken for a missing one" {
       each("", "secret", `{"old_tokens":["a"],"new_token":"a"}`),
     )
     expect journal.unfinished("billing") fails Problem {
-      message: "map.json.rotations/billing is damaged",
+      message: "/here/map.json.rotations/billing is damaged",
     }
   })
 }
@@ -41,6 +47,14 @@ test "only one command at a time has the journal" {
   on_machine(map => {
     _first = open_to_edit(map)
     expect open_to_edit(map) fails Problem { message: "another retoken is using this map" }
+  })
+}
+
+test "a named journal isn't opened while a rotation has the one beside the map" {
+  on_machine(map => {
+    _first = open_to_edit(map)
+    expect open_to_edit(TokenMap { ..map, journal: "state" }) fails Problem { .. }
+    expect not io.exists("state")
   })
 }
 

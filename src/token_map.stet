@@ -6,7 +6,7 @@ import system
 import ./problem { Problem }
 
 // The map as it's written.
-data Written is Json { tokens: Map<Text, WrittenToken> }
+data Written is Json { journal: Word?, tokens: Map<Text, WrittenToken> }
 data WrittenToken is Json { callers: WrittenServices, receivers: WrittenServices }
 data WrittenService is Json { file: Word, key: Name?, reload: CommandLine }
 type WrittenServices = List<WrittenService> where it.size > 0, "can't be empty"
@@ -27,8 +27,8 @@ pub data Service { label: Text, place: Place, reload: CommandLine }
 pub data Group { name: Text, callers: List<Service>, receivers: List<Service> }
 
 // `source` is the map's path as the operator gave it. `file` and `folder` are absolute, and have
-// their links resolved.
-pub data TokenMap { source: Path, file: Path, folder: Path, groups: List<Group> }
+// their links resolved. `journal` is the folder that the map names for that, if any.
+pub data TokenMap { source: Path, file: Path, folder: Path, journal: Path?, groups: List<Group> }
 
 pub fn Place.path(self) -> Path { system.any_path(@file) }
 
@@ -69,8 +69,26 @@ pub fn load(path: Path) -> TokenMap {
   groups = written.tokens.entry_list().map(entry => resolve_group(entry.key, entry.value, folder))
   prove has_all_of(groups, written)
   check_callers(groups)
-  TokenMap { source: path, file: system.any_path(file), folder: system.any_path(folder), groups }
+  TokenMap {
+    source: path,
+    file: system.any_path(file),
+    folder: system.any_path(folder),
+    journal: written.journal.map(named => journal_path(named, folder)),
+    groups,
+  }
 }
+
+// A final / or /. is dropped, since it would hide that the journal is a link.
+fn journal_path(named: Str, folder: Str) -> Path {
+  names = from_folder(named, folder).split('/').filter(name => name != "" and name != ".")
+  system.any_path("/{names.join("/")}")
+}
+
+fn from_folder(path: Str, folder: Str) -> Text {
+  if path.starts_with("/") { "{path}" } else { "{folder}{path}" }
+}
+
+pub fn without_links(path: Path) -> Path { system.any_path(io.real_path(path)) }
 
 const others_write = 0o002
 
@@ -128,7 +146,7 @@ fn is_token_name(name: Str) -> Bool {
 fn resolve(service: WrittenService, folder: Str) -> Service {
   claim if succeeds { is_as_written(result, service) }
 
-  spelled = if service.file.starts_with("/") { "{service.file}" } else { "{folder}{service.file}" }
+  spelled = from_folder(service.file, folder)
   file = io.real_path(system.any_path(spelled)) catch e {
     // A path that we can't follow may lead to a list that another token shares.
     if e.reason is not :missing | :not_folder | :invalid { fail Problem.of(e) }
