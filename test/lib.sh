@@ -29,6 +29,7 @@ make_services() {
   "receivers": [{"file": "api.env", "key": "TOKENS", "reload": ["./reload", "api"]}]
 }}}
 END
+  chmod 644 etc/map.json
 }
 
 presented() { sed -n 's/^TOKEN=//p' etc/web.env; }
