@@ -153,18 +153,27 @@ test "a rotation stops if its map is opened to every user" {
   })
 }
 
-test "a stopped rotation is finished from a copy of a map that names its journal" {
-  callers = [
-    service("web.env", "A", "test -e web-is-up"),
-    service("web.env", "B"),
-    service("web.env", "C"),
-  ]
+// Three callers with a token each. The one with this key fails its check until web is up.
+fn with_three_tokens(waiting: Str, scene: fn()) {
+  callers = ["A", "B", "C"].map(key => {
+    service("web.env", key, if key == waiting { "test -e web-is-up" } else { "true" })
+  })
+
   tokens = billing(callers.join(", "), service("api.env", "ACCEPTED"))
   map = "\{\"journal\": \"state\", {tokens}}\n"
   (api, web) = ("ACCEPTED=one,two,three\n", "A=one\nB=two\nC=three\n")
-  with_files([("map.json", map), ("api.env", api), ("web.env", web)], () => {
+  with_files([("map.json", map), ("api.env", api), ("web.env", web)], scene)
+}
+
+fn expect_only_the_new_token() {
+  token = text_of("api.env").trim().trim_prefix("ACCEPTED=")
+  expect token.size == 64 and text_of("web.env") == "A={token}\nB={token}\nC={token}\n"
+}
+
+test "a stopped rotation is finished from a copy of a map that names its journal" {
+  with_three_tokens("A", () => {
     stop_at_web()
-    put_files([("next.json", map), ("web-is-up", "")])
+    put_files([("next.json", text_of("map.json")), ("web-is-up", "")])
     expect run_command("status next.json").exit_code == 1
     expect run_command("rotate next.json billing") == CommandResult {
       stdout: """
@@ -179,7 +188,15 @@ test "a stopped rotation is finished from a copy of a map that names its journal
         """,
     }
 
-    token = text_of("api.env").trim().trim_prefix("ACCEPTED=")
-    expect token.size == 64 and text_of("web.env") == "A={token}\nB={token}\nC={token}\n"
+    expect_only_the_new_token()
+  })
+}
+
+test "a restart withdraws every old token, though no caller's file has it any longer" {
+  with_three_tokens(each("B", "C"), () => {
+    expect run_command(rotate_billing).exit_code == 1
+    put_files([("web-is-up", "")])
+    expect run_command(rotate_billing).exit_code == 0
+    expect_only_the_new_token()
   })
 }

@@ -30,12 +30,44 @@ test "a rotation is remembered until it's forgotten, in a private file" {
   })
 }
 
+// Tokens that differ only in case, in padding or at their ends, and one that's very long.
+fn varied_token(seed: u8) -> Token {
+  form = ["a", "A", "/+", "k:;|<&>", "x".repeat(300)][seed % 5]
+  one_token("{form}{seed / 15}{"=".repeat(seed / 5 % 3)}")
+}
+
+test "the tokens that are read back are those that were recorded" (seeds: List<u8>, last: u8) {
+  on_machine(map => {
+    old_tokens = seeds.filter(seed => seed != last).map(seed => varied_token(seed))
+    rotation = Rotation { old_tokens, new_token: varied_token(last) }
+    open_to_edit(map).record("billing", rotation)
+    expect open_to_edit(map).unfinished("billing") == rotation
+  })
+}
+
+test "a thousand old tokens are all read back, and aren't mixed with another rotation's" {
+  on_machine(map => {
+    journal = open_to_edit(map)
+    old_tokens = List.filled_by(1000, at => one_token("old-{at}"))
+    large = Rotation { old_tokens, new_token: Token.generate() }
+    small = Rotation { old_tokens: tokens("a"), new_token: Token.generate() }
+    journal.record("billing", large)
+    journal.record("Billing", small)
+    expect journal.unfinished("billing") == large and journal.unfinished("Billing") == small
+  })
+}
+
 test "a damaged entry is neither quoted nor taken for a missing one" {
   on_machine(map => {
     journal = open_to_edit(map)
     io.save(
       "map.json.rotations/billing",
-      each("", "secret", `{"old_tokens":["a"],"new_token":"a"}`),
+      each(
+        "",
+        "secret",
+        `{"old_tokens":["a"],"new_token":"a"}`,
+        `{"old_tokens":["a","b c"],"new_token":"d"}`,
+      ),
     )
     expect journal.unfinished("billing") fails Problem {
       message: "/here/map.json.rotations/billing is damaged",
