@@ -115,6 +115,18 @@ fn names_in(folder: Path) -> List<Text> {
 pub fn Journal.path_of(self, name: Str) -> Path { "{@folder}/{name}" }
 
 pub fn Journal.unfinished(self, name: Str) -> Rotation? {
+  // If the token's file has what `record` saved, then just that rotation is read back.
+  claim if succeeds and result is some(read_back) {
+    any io.read(from, _) returned contents {
+      from == @path_of(name) and is_read_from(read_back, contents)
+    }
+  }
+
+  // There's only no rotation if there's no file.
+  claim if succeeds and result is none {
+    any io.read(from, _) failed error { from == @path_of(name) and error.reason is :missing }
+  }
+
   path = @path_of(name)
   contents = io.read(path) catch e {
     if e.reason is :missing { return none }
@@ -126,6 +138,8 @@ pub fn Journal.unfinished(self, name: Str) -> Rotation? {
 
 // The decoder's own message is dropped, in case it quotes a token.
 fn decode(contents: [u8]) -> Rotation? {
+  claim if result is some(read_back) { is_read_from(read_back, contents) }
+
   entry = json.decode_saved<Entry>(contents) catch _ { return none }
   new_token = try Token.parse(entry.new_token)
   var old_tokens = List<Token>()
@@ -137,13 +151,12 @@ pub fn Journal.record(self, name: Str, rotation: Rotation) {
   claim never uses files except [io.save_private]
   claim if succeeds { io.save_private returned _ }
 
-  // What's saved has the new token and every old one.
-  claim before io.save_private(_, contents) {
-    last json.encode<Entry>(saved) returned text
+  // What's saved in the token's file has the new token and every old one.
+  claim before io.save_private(to, contents) {
+    to == @path_of(name)
+      and last json.encode<Entry>(saved) returned text
       and contents == text.bytes
-      and saved.new_token == rotation.new_token.expose()
-      and saved.old_tokens.size == rotation.old_tokens.size
-      and every at, token in rotation.old_tokens { saved.old_tokens[at] == token.expose() }
+      and is_record_of(contents, saved, rotation)
   }
 
   entry = Entry {
@@ -152,6 +165,19 @@ pub fn Journal.record(self, name: Str, rotation: Rotation) {
   }
 
   io.save_private(@path_of(name), json.encode(entry)) catch e { fail Problem.of(e) }
+}
+
+spec fn is_record_of(contents: [u8], saved: Entry, rotation: Rotation) -> Bool {
+  json.spells(contents, saved)
+    and saved.new_token == rotation.new_token.expose()
+    and saved.old_tokens.size == rotation.old_tokens.size
+    and every at, token in rotation.old_tokens { saved.old_tokens[at] == token.expose() }
+}
+
+spec fn is_read_from(read_back: Rotation, contents: [u8]) -> Bool {
+  every saved: Entry, recorded: Rotation {
+    if is_record_of(contents, saved, recorded) { read_back == recorded }
+  }
 }
 
 pub fn Journal.forget(self, name: Str) {
