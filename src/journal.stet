@@ -45,11 +45,8 @@ fn is_in_use(folder: Path) -> Bool {
   if io.stat(folder)?.kind is not some(:folder) { return false }
 
   // A rotation that has only just begun has the lock, but no file yet.
-  _lock = io.Folder.open_to_read(folder)
-      .lock(lock_wait, shared: true) catch io.Error { reason: :busy, .. } {
-    return true
-  }
-
+  opened = io.Folder.open_to_read(folder)
+  _lock = opened.lock(lock_wait, shared: true) catch io.Error { reason: :busy, .. } { return true }
   not names_in(folder).is_empty()
 }
 

@@ -27,7 +27,7 @@ pub data Service { label: Text, place: Place, reload: CommandLine }
 pub data Group { name: Text, callers: List<Service>, receivers: List<Service> }
 
 // `source` is the map's path as the operator gave it. `file` and `folder` are absolute, and have
-// their links resolved. `journal` is the folder that the map names for that, if any.
+// their links resolved. `journal` is absolute too, but its links aren't resolved.
 pub data TokenMap { source: Path, file: Path, folder: Path, journal: Path?, groups: List<Group> }
 
 pub fn Place.path(self) -> Path { system.any_path(@file) }
