@@ -31,7 +31,9 @@ pub fn read(contents: [u8], key: Text?) -> List<Token> {
 pub fn write(contents: [u8], key: Text?, tokens: [Token]) -> List<u8> {
   claim if succeeds { read(result, key) == tokens }
 
-  edited = if key is some(name) {
+  edited = if tokens is [replacement] and read(contents, key) is [only] {
+    replace_only(contents, key, only, replacement)
+  } else if key is some(name) {
     write_value(contents, name, tokens)
   } else {
     write_lines(contents, tokens)
@@ -126,6 +128,23 @@ fn value_span(line: [u8], start: Size) -> Span {
   Span { from: min(from, end), end }
 }
 
+// The blanks around the token and its line ending are kept, so that an undo restores every byte.
+fn replace_only(contents: [u8], key: Text?, only: Token, replacement: Token) -> List<u8> {
+  span = if key is some(name) { find_value(contents, name) } else { find_token_line(contents) }
+  entry = contents[span.from..span.end].replace(only.expose(), replacement.expose())
+  concat([contents[..span.from], entry, contents[span.end..]])
+}
+
+fn find_token_line(contents: [u8]) -> Span {
+  var from = 0
+  for line in contents.split('\n') {
+    if not is_blank_or_comment(line) { return Span { from, end: from + line.size } }
+    from += line.size + 1
+  }
+
+  panic("a token was read from these lines")
+}
+
 // The tokens that stay keep their spaces, which a service may take as part of them.
 fn write_value(contents: [u8], key: Str, tokens: [Token]) -> List<u8> {
   span = find_value(contents, key)
@@ -165,7 +184,12 @@ fn read_lines(contents: [u8]) -> List<Token> {
 fn write_lines(contents: [u8], tokens: [Token]) -> List<u8> {
   ending = if contents.contains("\r\n") { "\r\n" } else { "\n" }
   var edited = List<u8>(), kept = 0, insert_at = 0
-  padded = concat([contents, ending.trim_suffix("\n")])  // So the last line ends as the others do.
+
+  // A carriage return at the very end stays there, so that it never becomes part of a line ending.
+  end = (contents.find_last_where(byte => byte != '\r') else -1) + 1
+
+  // This makes the last line end as the others do.
+  padded = concat([contents[..end], ending.trim_suffix("\n")])
   for line in padded.split('\n') {
     found = Token.parse(line.trim())
     if found is some(token) and tokens.get(kept) == token {
@@ -185,5 +209,6 @@ fn write_lines(contents: [u8], tokens: [Token]) -> List<u8> {
 
   // Every line was given an ending above, though the last had none.
   whole.truncate(whole.size - if whole.ends_with("\r\n") { 2 } else { min(whole.size, 1) })
+  whole.extend(contents[end..])
   whole
 }

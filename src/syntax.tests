@@ -212,3 +212,39 @@ test "a list's other entries keep every byte through a rotation" (first: Entry, 
   expect added == "K='{above},old{below},new'"
   expect rewritten(added, "K", "{listed} new") == "K='{above}{below},new'"
 }
+
+test "a token that's replaced keeps its blanks and its line ending" {
+  expect rewritten("K=' a\t' # a\n", "K", "b") == "K=' b\t' # a\n"
+  expect rewritten("# a\r\n  a \n# end", none, "b") == "# a\r\n  b \n# end"
+}
+
+// Switches a caller's token, or adds one to a list, and expects the way back to restore every byte.
+fn expect_reversible(contents: Str, key: Text?) {
+  listed = read(contents, key) catch _ { return }
+
+  // A rotation can't be undone on a list that had no token.
+  if listed.is_empty() { return }
+  expect write(write(contents, key, listed + tokens("new")), key, listed) == contents.bytes
+  if listed.size == 1 {
+    expect write(write(contents, key, tokens("new")), key, listed) == contents.bytes
+  }
+}
+
+// Calls `visit` with each text that's the start and then at most this many parts.
+fn each_text(start: Str, parts: [Str], most: Int, visit: fn(Str)) {
+  visit(start)
+  if most == 0 { return }
+  for part in parts { each_text(start + part, parts, most - 1, visit) }
+}
+
+test "every byte of a short file comes back when a rotation's edit is reversed" {
+  each_text("", ["a", "#", " ", "\r", "\n"], 7, contents => expect_reversible(contents, none))
+  parts = ["a", ",", "'", " ", "#", "\r", "\n"]
+  each_text("K=", parts, 6, contents => expect_reversible(contents, "K"))
+}
+
+test "every byte of a longer file comes back too" (pieces: List<Piece>, lines: List<ListLine>) {
+  expect_reversible(pieces.map(piece => piece.text).join(""), each(some("K"), none))
+  ended = lines.map(line => line.text).join(each("\n", "\r\n")) + each("", "\r", "\n", "\r\n")
+  expect_reversible(ended, none)
+}
