@@ -8,12 +8,13 @@ import file_trees
 import io
 import json { Json }
 import unix
-import ./phases { Rotation }
+import ./phases { Origin, Rotation }
 import ./problem { Problem }
 import ./token { Token }
-import ./token_map { TokenMap }
+import ./token_map { Spelling, TokenMap }
 
-data Entry { old_tokens: List<Text>, new_token: Text }
+data Entry { old_tokens: List<Text>, new_token: Text, origins: List<SavedOrigin> = [] }
+data SavedOrigin { caller: Spelling, token: Text }
 Entry is Json { is_saved = true }
 
 // No other command can change the rotations of this map while a Journal exists. The system releases
@@ -141,14 +142,23 @@ fn decode(contents: [u8]) -> Rotation? {
   new_token = try Token.parse(entry.new_token)
   var old_tokens = List<Token>()
   for word in entry.old_tokens { old_tokens.push(try Token.parse(word)) }
-  if old_tokens.has(new_token) { none } else { Rotation { old_tokens, new_token } }
+  var origins = List<Origin>()
+  for saved in entry.origins {
+    origins.push(Origin { caller: saved.caller, token: try Token.parse(saved.token) })
+  }
+
+  if old_tokens.has(new_token) or origins.any(origin => not old_tokens.has(origin.token)) {
+    return none
+  }
+
+  Rotation { old_tokens, new_token, origins }
 }
 
 pub fn Journal.record(self, name: Str, rotation: Rotation) {
   claim never uses files except [io.save_private]
   claim if succeeds { io.save_private returned _ }
 
-  // What's saved in the token's file has the new token and every old one.
+  // What's saved in the token's file has the new token, every old one and who held it.
   claim before io.save_private(to, contents) {
     to == @path_of(name)
       and last json.encode<Entry>(saved) returned text
@@ -159,6 +169,10 @@ pub fn Journal.record(self, name: Str, rotation: Rotation) {
   entry = Entry {
     old_tokens: rotation.old_tokens.map(token => token.expose()),
     new_token: rotation.new_token.expose(),
+    origins: rotation.origins.map(origin => SavedOrigin {
+      caller: origin.caller,
+      token: origin.token.expose(),
+    }),
   }
 
   io.save_private(@path_of(name), json.encode(entry)) catch e { fail Problem.of(e) }
@@ -168,7 +182,11 @@ spec fn is_record_of(contents: [u8], saved: Entry, rotation: Rotation) -> Bool {
   json.spells(contents, saved)
     and saved.new_token == rotation.new_token.expose()
     and saved.old_tokens.size == rotation.old_tokens.size
-    and every at, token in rotation.old_tokens { saved.old_tokens[at] == token.expose() }
+    and (every at, token in rotation.old_tokens { saved.old_tokens[at] == token.expose() })
+    and saved.origins.size == rotation.origins.size
+    and every at, origin in rotation.origins {
+      saved.origins[at].caller == origin.caller and saved.origins[at].token == origin.token.expose()
+    }
 }
 
 spec fn is_read_from(read_back: Rotation, contents: [u8]) -> Bool {

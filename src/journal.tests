@@ -36,10 +36,19 @@ fn varied_token(seed: u8) -> Token {
   one_token("{form}{seed / 15}{"=".repeat(seed / 5 % 3)}")
 }
 
-test "the tokens that are read back are those that were recorded" (seeds: List<u8>, last: u8) {
+test "the tokens that are read back are those that were recorded" (
+  seeds: List<u8>,
+  last: u8,
+  key: Text?,
+) {
   on_machine(map => {
     old_tokens = seeds.filter(seed => seed != last).map(seed => varied_token(seed))
-    rotation = Rotation { old_tokens, new_token: varied_token(last) }
+    origins = old_tokens.map(token => Origin {
+      caller: Spelling { file: "é \"{token.expose().size}\"", key },
+      token,
+    })
+
+    rotation = Rotation { old_tokens, new_token: varied_token(last), origins }
     open_to_edit(map).record("billing", rotation)
     expect open_to_edit(map).unfinished("billing") == rotation
   })
@@ -67,6 +76,7 @@ test "a damaged entry is neither quoted nor taken for a missing one" {
         "secret",
         `{"old_tokens":["a"],"new_token":"a"}`,
         `{"old_tokens":["a","b c"],"new_token":"d"}`,
+        `{"old_tokens":["a"],"new_token":"b","origins":[{"caller":{"file":"web"},"token":"c"}]}`,
       ),
     )
     expect journal.unfinished("billing") fails Problem {

@@ -1,5 +1,6 @@
 // The rules of a rotation, on plain values: what each step may change, and when.
 import ./token { Token }
+import ./token_map { Spelling }
 
 // What the files hold for one token of the map. Callers and receivers are in the map's order.
 pub data Holdings { callers: List<Token>, receivers: List<Receiver> }
@@ -11,7 +12,15 @@ pub data Receiver {
 }
 
 // There are several old tokens if the callers didn't all start with the same one.
-pub data Rotation { old_tokens: List<Token>, new_token: Token } where not old_tokens.has(new_token)
+pub data Rotation {
+  old_tokens: List<Token>,
+  new_token: Token,
+  // This is empty if an earlier version began the rotation.
+  origins: List<Origin> = [],
+} where not old_tokens.has(new_token) and origins.all(origin => old_tokens.has(origin.token))
+
+// The token that a caller held when the rotation began.
+pub data Origin { caller: Spelling, token: Token }
 
 // A change to one file.
 pub type Step = add(receiver: Size) | switch(caller: Size) | withdraw(receiver: Size)

@@ -1,5 +1,5 @@
 import exec { FakeExec, FakeStreams, Script, Scripts }
-import ./token_map { CommandLine, Place }
+import ./token_map { CommandLine, Place, Spelling }
 
 with Exec, Scripts = FakeExec.new(), Net = FakeStreams.new()
 
@@ -8,7 +8,10 @@ const command: CommandLine = ["reload", "a b", "-c", "", "$X;*", "a b", "last"]
 fn outcome(script: Script, reload: CommandLine = command) -> Text {
   Exec.register("reload", script)
   place = Place { file: "/etc/api", key: none }
-  confirm(Service { label: "api", place, reload }, "/etc", 1m) catch e { return e.message }
+  spelling = Spelling { file: "api", key: none }
+  confirm(Service { label: "api", spelling, place, reload }, "/etc", 1m) catch e {
+    return e.message
+  }
 
   "confirmed"
 }

@@ -1,6 +1,6 @@
 // The rotate command.
 import ./journal { Journal }
-import ./phases { Obstacle, Rotation, Step }
+import ./phases { Obstacle, Origin, Rotation, Step }
 import ./problem { Problem }
 import ./reload
 import ./report
@@ -122,6 +122,14 @@ fn plan(found: Survey) -> Rotation {
 
   claim if succeeds { Token.generate returned result.new_token }
 
+  // Each caller's own token is noted, for an undo.
+  claim if succeeds {
+    result.origins.size == found.callers.size and every at, file in found.callers {
+      result.origins[at].caller == file.service.spelling
+        and file.tokens == [result.origins[at].token]
+    }
+  }
+
   // It's refused just if a caller is locked out, or another token's caller needs an old token.
   claim succeeds
     == (phases.accepts_everyone(found.holdings) and every receiver in found.holdings.receivers {
@@ -139,7 +147,9 @@ fn plan(found: Survey) -> Rotation {
     fail Problem { message: found.explain(:still_needed(at)) }
   }
 
-  Rotation { old_tokens, new_token: Token.generate() }
+  origins =
+    found.callers.map(file => Origin { caller: file.service.spelling, token: file.presented() })
+  Rotation { old_tokens, new_token: Token.generate(), origins }
 }
 
 // A resumed rotation takes every step too. That saves only the files that still need it, but runs

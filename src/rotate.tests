@@ -141,3 +141,19 @@ test "one file may present and accept a token, and two services may share a file
     expect text_of("peer") == "MINE={token}\nTHEIRS={token}\n"
   })
 }
+
+test "a rotation that an earlier version left is finished" {
+  with_services(() => {
+    write_file("api.broken", "")
+    expect run_command(rotate_billing).exit_code == 1
+    remove_file("api.broken")
+    token = text_of("api").split_in(ascii_set(",\"")).first_where(word => word.size == 64)
+      else panic("no token was added")
+    write_file(
+      "map.json.rotations/billing",
+      "\{\"old_tokens\":[\"old-secret\"],\"new_token\":\"{token}\"}",
+    )
+    expect run_command(rotate_billing).exit_code == 0
+    expect expect_rotated() == token
+  })
+}

@@ -1,12 +1,17 @@
 import system { FakeDisk }
 import unix { FakeProcess }
 import ./helpers { tokens }
-import ./token_map { Place }
+import ./token_map { Place, Spelling }
 
 with Fs, Disk, FileInfo, FileControl = FakeDisk.new(), Process = FakeProcess.new()
 
 fn api() -> Service {
-  Service { label: "api", place: Place { file: "./api", key: "K" }, reload: ["true"] }
+  Service {
+    label: "api",
+    spelling: Spelling { file: "api", key: "K" },
+    place: Place { file: "./api", key: "K" },
+    reload: ["true"],
+  }
 }
 
 test "a save doesn't overwrite an edit that was made since the file was read" {

@@ -20,8 +20,11 @@ pub type CommandLine = List<Text> where it.size > 0, "needs a program"
 // Where tokens are kept. `file` has its links resolved, so two spellings of a path compare equal.
 pub data Place { file: Text, key: Text? }
 
+// A service's file and key as the map writes them. It stays the same if links or the map are moved.
+pub data Spelling { file: Text, key: Text? }
+
 // `label` names the place as the map does, for reports.
-pub data Service { label: Text, place: Place, reload: CommandLine }
+pub data Service { label: Text, spelling: Spelling, place: Place, reload: CommandLine }
 
 // The services that share one token.
 pub data Group { name: Text, callers: List<Service>, receivers: List<Service> }
@@ -135,7 +138,10 @@ spec fn are_as_written(services: [Service], written: [WrittenService]) -> Bool {
 }
 
 spec fn is_as_written(service: Service, written: WrittenService) -> Bool {
-  service.reload == written.reload and service.place.key == written.key
+  service.reload == written.reload
+    and service.place.key == written.key
+    and service.spelling.file == written.file
+    and service.spelling.key == written.key
 }
 
 // The name is also that of the token's journal file.
@@ -156,7 +162,8 @@ fn resolve(service: WrittenService, folder: Str) -> Service {
   }
 
   label = if service.key is some(key) { "{service.file} ({key})" } else { "{service.file}" }
-  Service { label, place: Place { file, key: service.key }, reload: service.reload }
+  spelling = Spelling { file: service.file, key: service.key }
+  Service { label, spelling, place: Place { file, key: service.key }, reload: service.reload }
 }
 
 // Switching a caller mustn't change anything that has another job, behind that job's back.
@@ -195,12 +202,12 @@ pub fn Group.is_written_like(self, other: Group) -> Bool {
 fn are_alike(these: [Service], those: [Service]) -> Bool {
   claim result
     == (these.size == those.size and every at, service in these {
-      service.label == those[at].label and service.reload == those[at].reload
+      service.spelling == those[at].spelling and service.reload == those[at].reload
     })
 
   if these.size != those.size { return false }
   for at, service in these {
-    if service.label != those[at].label or service.reload != those[at].reload { return false }
+    if service.spelling != those[at].spelling or service.reload != those[at].reload { return false }
   }
 
   true

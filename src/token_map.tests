@@ -20,6 +20,7 @@ test "a path starts from the map's folder, unless it's absolute" {
   expect group.callers == [
     Service {
       label: "web (K)",
+      spelling: Spelling { file: "web", key: "K" },
       place: Place { file: "/here/etc/web", key: "K" },
       reload: ["reload", "web"],
     },
