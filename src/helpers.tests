@@ -1,9 +1,17 @@
+import ./phases { Holdings, Receiver }
 import ./token { Token }
 
 // The tokens that these words spell.
 pub fn tokens(words: Str) -> List<Token> { words.words().map(word => one_token(word)) }
 
 pub fn one_token(word: Str) -> Token { Token.parse(word) else panic("not a token") }
+
+pub fn holdings(callers: Str, lists: [Str]) -> Holdings {
+  Holdings {
+    callers: tokens(callers),
+    receivers: lists.map(list => Receiver { listed: tokens(list) }),
+  }
+}
 
 // A map's entry for a token. A service is written `file` or `file:KEY`, and its reload check is
 // `reload file`.

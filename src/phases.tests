@@ -1,14 +1,7 @@
-import ./helpers { one_token, tokens }
+import ./helpers { holdings, one_token, tokens }
 
 fn rotation() -> Rotation {
   Rotation { old_tokens: tokens("old"), new_token: one_token("new") }
-}
-
-fn holdings(callers: Str, lists: [Str]) -> Holdings {
-  Holdings {
-    callers: tokens(callers),
-    receivers: lists.map(list => Receiver { listed: tokens(list) }),
-  }
 }
 
 test "the three steps replace the old token, and leave the others" {
