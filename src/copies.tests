@@ -8,7 +8,9 @@ import server/scenarios {
   wait, write_file,
 }
 import ./helpers { entry, map_of }
-import ./machine { everyone_is_accepted, expect_rotated, set_mode, text_of, with_services }
+import ./machine {
+  everyone_is_accepted, expect_rotated, set_mode, text_of, whole_disk, with_services,
+}
 
 with scenarios
 
@@ -37,12 +39,6 @@ fn link(name: Str, target: Str) {
     io.remove("./{name}")
     file_details.make_symlink_below(io.Folder.open_to_edit("."), name, target)
   })
-}
-
-// Every name on the machine, with each file's contents.
-fn whole_disk() -> List<(Text, Text?)> {
-  names = on_host(() => io.walk(".", _ => true).map(found => "{found.name}"))
-  names.map(name => (name, read_file(name)))
 }
 
 // Leaves billing's rotation unfinished, with every caller switched.

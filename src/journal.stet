@@ -1,5 +1,6 @@
 // Remembers which tokens an unfinished rotation is replacing, which the settings files can't say.
-// It doesn't record progress, so it can never disagree with them about that.
+// It also notes that an undo has begun. It doesn't record progress, so it can never disagree with
+// them about that.
 //
 // Each token has a file in a private folder, for as long as its rotation lasts. That's the folder
 // which the map names, or else one beside the map.
@@ -13,7 +14,13 @@ import ./problem { Problem }
 import ./token { Token }
 import ./token_map { Spelling, TokenMap }
 
-data Entry { old_tokens: List<Text>, new_token: Text, origins: List<SavedOrigin> = [] }
+data Entry {
+  old_tokens: List<Text>,
+  new_token: Text,
+  origins: List<SavedOrigin> = [],
+  is_undoing: Bool = false,
+}
+
 data SavedOrigin { caller: Spelling, token: Text }
 Entry is Json { is_saved = true }
 
@@ -55,17 +62,32 @@ pub fn open_to_edit(map: TokenMap) -> Journal {
   spelled = folder_of(map)
   {
     if not io.exists(spelled) { io.make_private_folders(spelled) }
-    check_private(spelled)
-
-    // The rotation keeps this folder, even if a link on the way to it is moved.
-    folder = token_map.without_links(spelled)
-
-    // An earlier run may have been killed before it made the folder durable.
-    io.sync_parent(folder)
-    Journal { folder, lock: lock(io.Folder.open_to_edit(folder)) }
+    open_folder(spelled)
   } catch io.Error(e) {
     fail Problem.of(e)
   }
+}
+
+// Like `open_to_edit`, but returns none in place of making the folder.
+pub fn open_if_made(map: TokenMap) -> Journal? {
+  spelled = folder_of(map)
+  {
+    if not io.exists(spelled) { return none }
+    open_folder(spelled)
+  } catch io.Error(e) {
+    fail Problem.of(e)
+  }
+}
+
+fn open_folder(spelled: Path) -> Journal {
+  check_private(spelled)
+
+  // The command keeps this folder, even if a link on the way to it is moved.
+  folder = token_map.without_links(spelled)
+
+  // An earlier run may have been killed before it made the folder durable.
+  io.sync_parent(folder)
+  Journal { folder, lock: lock(io.Folder.open_to_edit(folder)) }
 }
 
 // Runs `look` while no rotation is changing the files. It gets none if the map has no journal yet.
@@ -151,7 +173,7 @@ fn decode(contents: [u8]) -> Rotation? {
     return none
   }
 
-  Rotation { old_tokens, new_token, origins }
+  Rotation { old_tokens, new_token, origins, is_undoing: entry.is_undoing }
 }
 
 pub fn Journal.record(self, name: Str, rotation: Rotation) {
@@ -173,6 +195,7 @@ pub fn Journal.record(self, name: Str, rotation: Rotation) {
       caller: origin.caller,
       token: origin.token.expose(),
     }),
+    is_undoing: rotation.is_undoing,
   }
 
   io.save_private(@path_of(name), json.encode(entry)) catch e { fail Problem.of(e) }
@@ -181,6 +204,7 @@ pub fn Journal.record(self, name: Str, rotation: Rotation) {
 spec fn is_record_of(contents: [u8], saved: Entry, rotation: Rotation) -> Bool {
   json.spells(contents, saved)
     and saved.new_token == rotation.new_token.expose()
+    and saved.is_undoing == rotation.is_undoing
     and saved.old_tokens.size == rotation.old_tokens.size
     and (every at, token in rotation.old_tokens { saved.old_tokens[at] == token.expose() })
     and saved.origins.size == rotation.origins.size

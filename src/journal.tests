@@ -40,6 +40,7 @@ test "the tokens that are read back are those that were recorded" (
   seeds: List<u8>,
   last: u8,
   key: Text?,
+  is_undoing: Bool,
 ) {
   on_machine(map => {
     old_tokens = seeds.filter(seed => seed != last).map(seed => varied_token(seed))
@@ -48,7 +49,7 @@ test "the tokens that are read back are those that were recorded" (
       token,
     })
 
-    rotation = Rotation { old_tokens, new_token: varied_token(last), origins }
+    rotation = Rotation { old_tokens, new_token: varied_token(last), origins, is_undoing }
     open_to_edit(map).record("billing", rotation)
     expect open_to_edit(map).unfinished("billing") == rotation
   })

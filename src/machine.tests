@@ -2,7 +2,7 @@
 import file_details
 import io
 import tasks
-import server/scenarios { main_host, read_file, write_file }
+import server/scenarios { main_host, read_file, remove_file, run_command, write_file }
 import ./helpers { entry, map_of }
 import ./main
 
@@ -90,4 +90,31 @@ pub fn expect_rotated() -> Text {
 
   expect read_file("map.json.rotations/billing") is none
   token
+}
+
+// Expects every file and service to be just as it began.
+pub fn expect_undone() {
+  for (name, contents) in first_files {
+    expect text_of(name) == contents and text_of("{name}.loaded") == contents
+  }
+
+  expect read_file("map.json.rotations/billing") is none
+}
+
+// Runs the command until this service's first reload check, which fails.
+pub fn stop_at(service: Str, command: Str) {
+  write_file("{service}.broken", "")
+  result = run_command(command)
+  expect result.exit_code == 1 and result.stderr.ends_with("its reload check exited with 7\n")
+  remove_file("{service}.broken")
+}
+
+// Every name on the machine, with each file's contents.
+pub fn whole_disk() -> List<(Text, Text?)> {
+  names = main_host().run_function(() => {
+    entries = io.walk(".", _ => true) catch e { panic("{e}") }
+    entries.map(found => "{found.name}")
+  })
+
+  names.map(name => (name, read_file(name)))
 }

@@ -1,4 +1,5 @@
 // retoken rotate MAP NAME [--timeout DURATION]
+// retoken undo MAP NAME [--timeout DURATION]
 // retoken status MAP
 import cli
 import exec
@@ -11,13 +12,18 @@ import ./rotate
 import ./settings_file
 import ./status
 import ./token_map { TokenMap }
+import ./undo
 
-// The claims in src/rotate.stet can't be bypassed by another way to a settings file or a check.
-claim never uses settings_file.SettingsFile.save except [rotate.Job.take_step]
-claim never uses reload.confirm except [rotate.Job.take_step]
+// The claims in src/rotate.stet and src/undo.stet can't be bypassed by another way to a settings
+// file or a check.
+claim never uses settings_file.SettingsFile.save except [rotate.Job.take_step, undo.Job.take_step]
+claim never uses reload.confirm except [rotate.Job.take_step, undo.Job.take_step]
 claim never uses rotate.Job.take_step except [rotate.Job.take_all_steps]
 claim never uses rotate.Job.take_all_steps except [rotate.run]
-claim never uses journal.Journal.forget except [rotate.run]
+claim never uses undo.Job.take_step except [undo.Job.take_all_steps]
+claim never uses undo.Job.take_all_steps except [undo.run]
+claim never uses journal.Journal.record except [rotate.run, undo.run]
+claim never uses journal.Journal.forget except [rotate.run, undo.run]
 claim never uses programs except [reload.confirm]
 
 // Only the settings files and the journal are written, and no backup or log. A reload check may
@@ -38,17 +44,18 @@ claim never uses files except [
 data Options { command: Command }
 
 type Command =
-  | rotate(map: cli.File, name: Text, RotateOptions)  // replace a token, or finish replacing it
-  | status(map: cli.File)                             // look for lockouts and unfinished rotations
+  | rotate(map: cli.File, name: Text, CheckOptions)  // replace a token, or finish replacing it
+  | undo(map: cli.File, name: Text, CheckOptions)    // take back an unfinished rotation
+  | status(map: cli.File)                            // look for lockouts and unfinished rotations
 
-data RotateOptions {
+data CheckOptions {
   timeout: Timeout?,  // the time limit for each reload check, such as 30s
 }
 
 type Timeout = Duration where it > 0s, "has to be more than 0s"
 
 Options is cli.Cli { command as "COMMAND" }
-RotateOptions is cli.Cli { timeout as "--timeout DURATION" }
+CheckOptions is cli.Cli { timeout as "--timeout DURATION" }
 
 const needs_attention: u8 = 1
 const bad_usage: u8 = 2
@@ -68,14 +75,32 @@ fn rotate_token(map: TokenMap, name: Str, timeout: Duration) -> u8 {
   0
 }
 
+fn undo_token(map: TokenMap, name: Str, timeout: Duration) -> u8 {
+  claim if succeeds and result == 0 {
+    any undo.run(_, group, _) returned _ { group.name == name and map.groups.has(group) }
+  }
+
+  group = map.group(name)
+  undo.run(map, group, timeout) catch problem {
+    report.failure_of(group.name, problem)
+    return needs_attention
+  }
+
+  0
+}
+
 fn run(command: Command) -> u8 {
-  claim if command is :status(_) {
+  claim if command is not :rotate(_, _, _) {
     rotate.run never called and journal.open_to_edit never called
   }
+
+  claim if command is not :undo(_, _, _) { undo.run never called }
 
   match command {
     :rotate(map, name, options) =>
       rotate_token(token_map.load(map.path()), name, options.timeout else forever)
+    :undo(map, name, options) =>
+      undo_token(token_map.load(map.path()), name, options.timeout else forever)
     :status(map) => if status.show(token_map.load(map.path())) { 0 } else { needs_attention }
   }
 }

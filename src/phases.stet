@@ -17,6 +17,8 @@ pub data Rotation {
   new_token: Token,
   // This is empty if an earlier version began the rotation.
   origins: List<Origin> = [],
+  // Once this is set, the rotation can only be undone.
+  is_undoing: Bool = false,
 } where not old_tokens.has(new_token) and origins.all(origin => old_tokens.has(origin.token))
 
 // The token that a caller held when the rotation began.

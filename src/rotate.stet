@@ -63,8 +63,13 @@ pub fn run(map: TokenMap, group: Group, journal: Journal, timeout: Duration) {
 
   claim if succeeds { Journal.forget returned _ }
 
+  left = journal.unfinished(group.name)
+  if left is some(unfinished) and unfinished.is_undoing {
+    fail Problem { message: "its undo has begun, so run undo to finish that first" }
+  }
+
   found = survey.inspect(map, group)
-  rotation = if journal.unfinished(group.name) is some(unfinished) {
+  rotation = if left is some(unfinished) {
     check_resumable(unfinished, found, journal.path_of(group.name))
     report.progress(group.name, "resuming at {unfinished.phase(found.holdings).title}")
     unfinished
