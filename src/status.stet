@@ -5,7 +5,8 @@ import ./problem { Problem }
 import ./report
 import ./survey
 import ./token_map { Group, TokenMap }
-import ./phases
+import ./phases { Holdings, Rotation }
+import ./reversal
 
 type Finding = well | needs_attention(lines: List<Text>) | unreadable(Problem)
 
@@ -64,8 +65,18 @@ fn examine(map: TokenMap, group: Group, held: read Journal?) -> Finding {
   var lines = found.lockouts()
   if held is some(opened) and opened.unfinished(group.name) is some(rotation) {
     if lines.is_empty() { lines.push(all_accepted) }
-    lines.push("a rotation stopped at {rotation.phase(found.holdings).title}")
+    if rotation.is_undoing {
+      lines.push("an undo stopped")
+    } else {
+      lines.push("a rotation stopped at {rotation.phase(found.holdings).title}")
+      if can_undo(rotation, group, found.holdings) { lines.push("it can still be undone") }
+    }
   }
 
   if lines.is_empty() { :well } else { :needs_attention(lines) }
+}
+
+fn can_undo(rotation: Rotation, group: Group, holdings: Holdings) -> Bool {
+  _ = reversal.plan(rotation, group.callers, holdings) catch _ { return false }
+  true
 }

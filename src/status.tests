@@ -2,7 +2,7 @@ import file_details
 import server/scenarios {
   CommandResult, main_host, remove_file, run_command, start_command, wait, write_file,
 }
-import ./machine { set_mode, with_services }
+import ./machine { set_mode, stop_at, with_services }
 
 with scenarios
 
@@ -94,10 +94,38 @@ fn expect_unfinished(phase: Str) {
     stdout: """
       billing: every caller is accepted
       billing: a rotation stopped at {phase}
+      billing: it can still be undone
       audit: every caller is accepted
 
       """,
   }
+}
+
+test "status doesn't offer an undo that would be refused" {
+  with_services(() => {
+    stop_at("cron", "rotate map.json billing")
+    (name, contents) = each(("db", machine.text_of("cron")), ("cron", "stray-secret\n"))
+    write_file(name, contents)
+    result = run_command("status map.json")
+    expect result.exit_code == 1 and result.stdout.contains("billing: a rotation stopped at")
+    expect not result.stdout.contains("undone")
+  })
+}
+
+test "status says that an undo stopped" {
+  with_services(() => {
+    stop_at("cron", "rotate map.json billing")
+    stop_at(each("api", "cron"), "undo map.json billing")
+    expect run_command("status map.json") == CommandResult {
+      exit_code: 1,
+      stdout: """
+        billing: every caller is accepted
+        billing: an undo stopped
+        audit: every caller is accepted
+
+        """,
+    }
+  })
 }
 
 test "status doesn't report on files that a rotation is changing" {
