@@ -2,7 +2,7 @@
 import file_details
 import io
 import server/scenarios { CommandResult, read_file, remove_file, run_command, write_file }
-import ./machine { set_mode, text_of }
+import ./machine { set_mode, text_of, whole_disk }
 import ./main
 
 with scenarios
@@ -30,6 +30,10 @@ fn stand_in(program: Str) -> u8 {
     match program {
       "true" => 0
       "test" => if io.exists("./{Env.args()[1]}") { 0 } else { 1 }
+      "grep" => {
+        (line, file) = ("{Env.args()[1]}", Env.args()[2])
+        if io.read_text("./{file}").lines().has(line) { 0 } else { 1 }
+      }
       "chmod" => {
         file_details.chmod("./{Env.args()[1]}", 0o602)
         0
@@ -41,9 +45,10 @@ fn stand_in(program: Str) -> u8 {
   }
 }
 
-fn service(file: Str, key: Str, reload: Str = "true") -> Text {
+fn service(file: Str, key: Str?, reload: Str = "true") -> Text {
   words = reload.words().map(word => "\"{word}\"").join(", ")
-  "\{\"file\": \"{file}\", \"key\": \"{key}\", \"reload\": [{words}]}"
+  key_member = if key is some(name) { "\"key\": \"{name}\", " } else { "" }
+  "\{\"file\": \"{file}\", {key_member}\"reload\": [{words}]}"
 }
 
 fn billing(callers: Str, receivers: Str) -> Text {
@@ -198,5 +203,114 @@ test "a restart withdraws every old token, though no caller's file has it any lo
     put_files([("web-is-up", "")])
     expect run_command(rotate_billing).exit_code == 0
     expect_only_the_new_token()
+  })
+}
+
+const undo_billing = "undo map.json billing"
+
+fn expect_failure(command: Str, stdout: Str, error_has: Str) {
+  result = run_command(command)
+  expect result.exit_code == 1 and result.stdout == stdout and result.stderr.contains(error_has)
+}
+
+test "an undo that stops and is resumed gives three callers their own tokens back" {
+  callers = [
+    service("a.env", "TOKEN"),
+    service("b.token", none, "grep -qx up b.state"),
+    service("c.env", "TOKEN", "grep -qx TOKEN=three c.env"),
+  ]
+
+  files: List<(Str, Str)> = [
+    ("api.env", "export ACCEPTED=\"three, someone-else, two, one\" # callers\n"),
+    ("a.env", "PORT=80\nTOKEN=one\n"),
+    ("b.token", "two\n"),
+    ("c.env", "TOKEN=three\n"),
+  ]
+
+  with_files(files, () => {
+    map = "\{{billing(callers.join(", "), service("api.env", "ACCEPTED"))}}\n"
+    put_files([("map.json", map), ("b.state", "up\n")])
+    switched =
+      "billing: a.env (TOKEN): switched, and reloaded\nbilling: b.token: switched, and reloaded\n"
+    expect_failure(rotate_billing, added + switched, "c.env")
+    expect run_command("status map.json") == CommandResult {
+      exit_code: 1,
+      stdout: """
+        billing: every caller is accepted
+        billing: a rotation stopped at phase 3 of 3, withdrawing the old token
+        billing: it can still be undone
+
+        """,
+    }
+
+    put_files([("b.state", "down\n")])
+    confirmed = "billing: api.env (ACCEPTED): old token still listed, and reloaded\n"
+    expect_failure(
+      undo_billing,
+      confirmed + "billing: a.env (TOKEN): switched back, and reloaded\n",
+      "b.token",
+    )
+    put_files([("b.state", "up\n")])
+    expect_failure(rotate_billing, "", "undo")
+    expect run_command(undo_billing) == CommandResult {
+      stdout: """
+        billing: resuming the undo
+        billing: api.env (ACCEPTED): old token still listed, and reloaded
+        billing: a.env (TOKEN): already on the old token, and reloaded
+        billing: b.token: already on the old token, and reloaded
+        billing: c.env (TOKEN): switched back, and reloaded
+        billing: api.env (ACCEPTED): new token withdrawn, and reloaded
+        billing: undone
+
+        """,
+    }
+
+    for (name, contents) in files { expect text_of(name) == contents }
+    expect_failure(undo_billing, "", "nothing to undo")
+  })
+}
+
+const new_token = "5f0c9a7e3b1d48c6a2e97f04d8b3165ce7a90b42f6d1c83570e4a9b2c6d8f173"
+
+// An earlier version left a rotation, which has added its token to api.env.
+fn with_earlier_rotation(api_check: Str, web_token: Str, db_token: Str, scene: fn()) {
+  receivers = "{service("api.env", "ACCEPTED", api_check)}, {service("db.tokens", none)}"
+  with_map("\{{billing(service("web.env", "BILLING_TOKEN"), receivers)}}\n", () => {
+    put_files([
+      (
+        "map.json.rotations/billing",
+        "\{\"old_tokens\":[\"first-token\"],\"new_token\":\"{new_token}\"}",
+      ),
+      ("api.env", "ACCEPTED=someone-else,first-token,{new_token}\n"),
+      ("db.tokens", "{db_token}\n"),
+      ("web.env", "BILLING_TOKEN={web_token}\n"),
+    ])
+    set_mode("map.json.rotations", 0o700)
+    scene()
+  })
+}
+
+test "a receiver that rejects the new token isn't asked to confirm it" {
+  api_check = "grep -qx ACCEPTED=someone-else,first-token api.env"
+  with_earlier_rotation(api_check, "first-token", "first-token", () => {
+    expect run_command(undo_billing) == CommandResult {
+      stdout: """
+        billing: web.env (BILLING_TOKEN): already on the old token, and reloaded
+        billing: api.env (ACCEPTED): new token withdrawn, and reloaded
+        billing: db.tokens: new token not listed, and reloaded
+        billing: undone
+
+        """,
+    }
+
+    expect text_of("api.env") == first_list
+  })
+}
+
+test "a token that has been withdrawn is never put back" {
+  with_earlier_rotation("true", new_token, new_token, () => {
+    before = whole_disk()
+    expect_failure(undo_billing, "", "db.tokens")
+    expect whole_disk() == before
   })
 }

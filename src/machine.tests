@@ -33,9 +33,11 @@ pub fn with_services(scene: fn()) {
 }
 
 pub fn set_mode(name: Str, mode: Int) {
+  here: Path = "."
+  path = here.inside(name) else panic("{name} isn't on the machine")
   main_host().run_function(() => {
-    file_details.chmod("./{name}", mode) catch e { panic("{e}") }
-    io.sync("./{name}") catch e { panic("{e}") }
+    file_details.chmod(path, mode) catch e { panic("{e}") }
+    io.sync(path) catch e { panic("{e}") }
   })
 }
 
