@@ -7,7 +7,9 @@ import server/scenarios {
   CommandResult, kill, main_host, power_loss, read_file, remove_file, run_command, start_command,
   wait, write_file,
 }
-import ./machine { everyone_is_accepted, expect_rotated, first_files, text_of, with_services }
+import ./machine {
+  everyone_is_accepted, expect_rotated, expect_undone, first_files, stop_at, text_of, with_services,
+}
 
 with scenarios
 
@@ -255,5 +257,124 @@ test "status raises no false alarm if a map's first rotation overtakes it" {
     expect status.exit_code == 0
       or status
         == CommandResult { exit_code: 1, stderr: "retoken: another retoken is using this map\n" }
+  })
+}
+
+const undo_billing = "undo map.json billing"
+
+// More than a whole undo makes, which "a kill at any of an undo's file operations" checks.
+const most_undo_operations = 400
+
+fn is_unfinished() -> Bool { read_file("map.json.rotations/billing") is not none }
+
+// Expects the undo to be finished, or a restart to finish it, with no temporary file left behind.
+fn finish_undo() {
+  expect everyone_is_accepted()
+  if is_unfinished() { expect run_command(undo_billing).exit_code == 0 }
+  expect_undone()
+  expect leftovers() == []
+}
+
+test "whatever fails in an undo, every caller stays accepted, and a restart finishes it" {
+  set_time_limit(300s)
+  with_services(() => {
+    stop_at("cron", rotate_billing)
+    result = simulate(() => run_command(undo_billing))
+    expect_no_token(result)
+    expect_private_files()
+    if result.exit_code == 0 {
+      power_loss()
+      expect_undone()
+    }
+
+    finish_undo()
+  })
+}
+
+test "after a kill at any of an undo's file operations, rotate is refused if any file had changed" {
+  set_time_limit(300s)
+  with_services(() => {
+    stop_at("cron", rotate_billing)
+    before = first_files.map(((name, _)) => text_of(name))
+    operation = each(1..=most_undo_operations)
+    (_, killed) =
+      sim.pause_at_file_operation(operation, 1m, () => run_command(undo_billing), _ => kill())
+    if operation == most_undo_operations { expect killed is none }
+    expect_private_files()
+    has_begun = first_files.map(((name, _)) => text_of(name)) != before
+    if each(false, true) { power_loss() }
+
+    if has_begun and is_unfinished() {
+      result = run_command(rotate_billing)
+      expect result.exit_code == 1 and result.stdout == "" and result.stderr.contains("run undo")
+    }
+
+    // The restart builds on whatever the first run left unsynced.
+    write_file("db.broken", "")
+    _ = run_command(undo_billing)
+    power_loss()
+    remove_file("db.broken")
+    finish_undo()
+  })
+}
+
+test "a rotation that's killed at any file operation is undone, unless a list has lost the old token" {
+  set_time_limit(300s)
+  with_services(() => {
+    operation = each(1..=most_operations)
+    _ = sim.pause_at_file_operation(operation, 1m, () => run_command(rotate_billing), _ => kill())
+    can_undo = is_unfinished() and ["api", "db"].all(name => text_of(name).contains("old-secret"))
+    expect run_command("status map.json").stdout.contains("it can still be undone") == can_undo
+    expect run_command(undo_billing).exit_code == if can_undo { 0 } else { 1 }
+    if can_undo {
+      power_loss()
+      expect_undone()
+      expect leftovers() == []
+    } else {
+      _ = finish()
+    }
+  })
+}
+
+test "an undo and other commands at the same time lock nobody out, and lose no edit" {
+  set_time_limit(300s)
+  commands = [undo_billing, undo_billing, rotate_billing, "rotate map.json audit"]
+  with_services(() => {
+    stop_at("cron", rotate_billing)
+    token = text_of("cron").trim()
+    results =
+      simulate(only: [], () => tasks.map_index(commands.size, at => run_command(commands[at])))
+    for result in results {
+      expect result.exit_code == 0
+        or result.stderr.ends_with("another retoken is using this map\n")
+        or result.stderr.ends_with("nothing to undo\n")
+    }
+
+    undos = results[..2].count(result => result.exit_code == 0)
+    expect undos <= 1 and results.any(result => result.exit_code == 0) and everyone_is_accepted()
+    expect text_of("api").contains(token) == (undos == 0)
+    expect text_of("api").contains("old-secret") == (results[2].exit_code != 0)
+    expect text_of("api").contains("audit-secret") == (results[3].exit_code != 0)
+  })
+}
+
+test "a signal stops an undo, which keeps the lock until then" {
+  with_services(() => {
+    stop_at("cron", rotate_billing)
+    write_file("web.stuck", "")
+    process = start_command(undo_billing)
+    wait(1m)
+    for command in [rotate_billing, undo_billing, "status map.json"] {
+      who = if command.starts_with("status") { "retoken" } else { "retoken: billing" }
+      expect run_command(command)
+        == CommandResult { exit_code: 1, stderr: "{who}: another retoken is using this map\n" }
+    }
+
+    process.signal(:term)
+    expect process.wait_for_exit(10s) == 143
+    expect process.stderr() == "retoken: billing: web (TOKEN): its reload check was interrupted\n"
+
+    remove_file("web.stuck")
+    finish_undo()
   })
 }
