@@ -32,6 +32,7 @@ None.
 - A running undo stops at a caller that has neither an old token nor the new one, at a list that has lost a token which a caller would end with, and at a file that has the new token again after its step.
 - An undo's refusals also apply when it's resumed, and it then stays unfinished.
 - Another token's caller that presents the new token doesn't make `undo` refuse. It stops the third phase, at the first list that they share and that has that token.
+- The third phase also stops if a caller that the undo had found on the new token has left this token's entry, and another token's caller presents an old token to that list. It may be the same service, still running with the new token.
 - An unfinished undo is called a rotation where it holds up another name or another journal, and where `status` finds that the map no longer has its name.
 - A file that can't be used holds up its own token. If it's a caller's, it also holds up the tokens that share a list with that one. A path that the user may not follow holds up the whole map, since it could lead to a shared list.
 - Unless it's run as root, a rotation or an undo stops at a file that it has to change and that another user owns, since the save would take the file from them.

@@ -1,4 +1,5 @@
-// Rotations whose services are changed under them, as a deployment or an operator might do.
+// Rotations and undos whose services are changed under them, as a deployment or an operator might
+// do.
 import file_details
 import io
 import tasks
@@ -99,11 +100,12 @@ test "a shared file that's restored isn't saved again behind its first service's
 
 const reload_checks = 9
 
-// Starts a rotation, and calls `change` during the reload check with this number, with each version
-// of the file so far. Returns the exit code, or none if the change itself locked a caller out.
-fn change_during(check: Int, name: Str, change: fn([Text])) -> Int? {
+// Starts the command, and calls `change` during the reload check with this number, with each
+// version of the file so far. Returns the exit code, or none if the change itself locked a caller
+// out.
+fn change_during(check: Int, name: Str, change: fn([Text]), command: Str = rotate_billing) -> Int? {
   var versions: List<Text> = [text_of(name)]
-  process = start_command(rotate_billing)
+  process = start_command(command)
   for at in 1..=check {
     wait(if at == 1 { 30m } else { 1h })
     versions.push_unique(text_of(name))
@@ -115,7 +117,7 @@ fn change_during(check: Int, name: Str, change: fn([Text])) -> Int? {
     return none
   }
 
-  process.wait_for_exit(24h) else panic("the rotation hangs")
+  process.wait_for_exit(24h) else panic("the command hangs")
 }
 
 test "whenever a file goes back to an earlier version, the rotation locks nobody out" {
@@ -215,9 +217,9 @@ test "whenever the map is opened to every user, no further step is taken" {
   })
 }
 
-// Kills a rotation during the reload check with this number, after that step's save.
-fn stop_during(check: Int) {
-  _ = start_command(rotate_billing)
+// Kills the command during the reload check with this number, after that step's save.
+fn stop_during(check: Int, command: Str = rotate_billing) {
+  _ = start_command(command)
   wait(1h * check - 30m)
   kill()
 }
@@ -291,5 +293,101 @@ test "however a stopped rotation's callers are regrouped, they stay accepted and
 
     write_file("map.json", first_map)
     finish()
+  })
+}
+
+const undo_billing = "undo map.json billing"
+
+// By then every caller's file has the new token, and so an undo takes all its steps.
+const last_switch = 6
+
+// Runs the undo again unless it has succeeded, and expects every file and service to be as it
+// began.
+fn expect_undone(exit_code: Int) {
+  expect everyone_is_accepted()
+  if exit_code != 0 { expect start_command(undo_billing).wait_for_exit(24h) == 0 }
+  expect copies(callers + receivers).all(held => held == "old-secret\n")
+}
+
+test "whenever a file goes back to an earlier version, the undo locks nobody out" {
+  set_time_limit(300s)
+  with_services(() => {
+    stop_during(last_switch)
+    name = each("web", "cron", "api", "db")
+    exit_code = change_during(each(1..=reload_checks), name, versions => {
+      earlier = versions[each(0..versions.size)]
+      deploy(name, each("{name}.first", "{name}.second"), earlier)
+      for service in callers + receivers {
+        if service.starts_with(name) { write_file("{service}.loaded", earlier) }
+      }
+    }, undo_billing) else return
+
+    expect_undone(exit_code)
+  })
+}
+
+test "whenever a service joins the map, the undo stops, and a restart includes it" {
+  set_time_limit(300s)
+  with_services(() => {
+    stop_during(last_switch)
+    (model, joining) = each(("web", "late"), ("api", "spare"))
+    exit_code = change_during(each(1..=reload_checks), model, versions => {
+      contents = versions[each(0..versions.size)]
+      deploy(joining, "{joining}.first", contents)
+      write_file("{joining}.loaded", contents)
+      write_file("map.json", map_of([
+        entry(
+          "billing",
+          "web cron web2".replace("{model} ", "{joining} {model} "),
+          "api db api2".replace("{model} ", "{joining} {model} "),
+        ),
+      ]))
+    }, undo_billing) else return
+
+    expect exit_code == 1
+    expect_undone(exit_code)
+  })
+}
+
+test "whenever the map is opened to every user, an undo takes no further step" {
+  set_time_limit(300s)
+  with_services(() => {
+    stop_during(last_switch)
+    process = start_command(undo_billing)
+    wait(1h * each(1..=reload_checks) - 30m)
+    set_mode("map.json", 0o666)
+    before = ["web", "cron", "api", "db"].map(name => text_of(name))
+    expect process.wait_for_exit(31m) == 1 and process.stderr().contains("map.json")
+    expect ["web", "cron", "api", "db"].map(name => text_of(name)) == before
+  })
+}
+
+test "an undo that skipped the receivers doesn't switch back a caller that turns up on the new token" {
+  with_services(() => {
+    stop_during(4)
+    switched = text_of("web")
+    write_file("web.first", "old-secret\n")
+    process = start_command(undo_billing)
+    wait(30m)  // web is reloading.
+    write_file("cron.first", switched)
+    expect process.wait_for_exit(24h) == 1 and text_of("cron") == switched
+    expect process.stderr() == "retoken: billing: cron has the new token again\n"
+    expect_undone(1)
+  })
+}
+
+test "however a stopped undo's callers are regrouped, they stay accepted and it can finish" {
+  set_time_limit(300s)
+  with_services(() => {
+    first_map = text_of("map.json")
+    stop_during(last_switch)
+    stop_during(each(1..=6), undo_billing)
+    (staying, moving) = each(("web web2", "cron"), ("cron", "web web2"))
+    regroup(staying, moving)
+    expect_refusal("own", overlap)
+    for _ in 0..2 { expect start_command(undo_billing).wait_for_exit(24h) == 1 }
+
+    write_file("map.json", first_map)
+    expect_undone(1)
   })
 }

@@ -19,6 +19,7 @@ data Entry {
   new_token: Text,
   origins: List<SavedOrigin> = [],
   is_undoing: Bool = false,
+  returning: List<Spelling> = [],
 }
 
 data SavedOrigin { caller: Spelling, token: Text }
@@ -173,7 +174,13 @@ fn decode(contents: [u8]) -> Rotation? {
     return none
   }
 
-  Rotation { old_tokens, new_token, origins, is_undoing: entry.is_undoing }
+  Rotation {
+    old_tokens,
+    new_token,
+    origins,
+    is_undoing: entry.is_undoing,
+    returning: entry.returning,
+  }
 }
 
 pub fn Journal.record(self, name: Str, rotation: Rotation) {
@@ -196,6 +203,7 @@ pub fn Journal.record(self, name: Str, rotation: Rotation) {
       token: origin.token.expose(),
     }),
     is_undoing: rotation.is_undoing,
+    returning: rotation.returning,
   }
 
   io.save_private(@path_of(name), json.encode(entry)) catch e { fail Problem.of(e) }
@@ -205,6 +213,7 @@ spec fn is_record_of(contents: [u8], saved: Entry, rotation: Rotation) -> Bool {
   json.spells(contents, saved)
     and saved.new_token == rotation.new_token.expose()
     and saved.is_undoing == rotation.is_undoing
+    and saved.returning == rotation.returning
     and saved.old_tokens.size == rotation.old_tokens.size
     and (every at, token in rotation.old_tokens { saved.old_tokens[at] == token.expose() })
     and saved.origins.size == rotation.origins.size

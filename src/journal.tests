@@ -49,7 +49,15 @@ test "the tokens that are read back are those that were recorded" (
       token,
     })
 
-    rotation = Rotation { old_tokens, new_token: varied_token(last), origins, is_undoing }
+    returning = origins.map(origin => origin.caller)
+    rotation = Rotation {
+      old_tokens,
+      new_token: varied_token(last),
+      origins,
+      is_undoing,
+      returning,
+    }
+
     open_to_edit(map).record("billing", rotation)
     expect open_to_edit(map).unfinished("billing") == rotation
   })

@@ -19,6 +19,8 @@ pub data Rotation {
   origins: List<Origin> = [],
   // Once this is set, the rotation can only be undone.
   is_undoing: Bool = false,
+  // The callers that the undo has found on the new token, and that may still be running with it.
+  returning: List<Spelling> = [],
 } where not old_tokens.has(new_token) and origins.all(origin => old_tokens.has(origin.token))
 
 // The token that a caller held when the rotation began.

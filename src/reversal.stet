@@ -4,12 +4,15 @@ import ./token { Token }
 import ./token_map { Service, Spelling }
 
 pub data Reversal {
+  // The rotation as the journal is to keep it during the undo.
   rotation: Rotation,
   // What each caller gets back if it's on the new token, in the map's order.
   own_tokens: List<Token?>,
   // A receiver that rejects the new token could never confirm, so none is asked unless it has to
   // be.
   confirms_receivers: Bool,
+  // Whether a caller that an earlier run had to switch back is no longer one of this token's.
+  has_lost_caller: Bool,
 }
 
 pub type Step = confirm(receiver: Size) | switch_back(caller: Size) | withdraw(receiver: Size)
@@ -22,15 +25,24 @@ pub type Obstacle =
   | switched_again(caller: Size)
   | new_token_back(receiver: Size)
   | still_needed(receiver: Size)
+  | caller_moved(receiver: Size)
 
 // Fails if the undo has to be refused.
 pub fn plan(rotation: Rotation, callers: [Service], holdings: Holdings) -> Reversal {
   require callers.size == holdings.callers.size
 
+  var returning = rotation.returning
+  for at, caller in callers {
+    if holdings.callers[at] == rotation.new_token { returning.push_unique(caller.spelling) }
+  }
+
   planned = Reversal {
-    rotation,
+    rotation: Rotation { ..rotation, is_undoing: true, returning },
     own_tokens: callers.map(caller => own_token(rotation, caller.spelling)),
     confirms_receivers: holdings.callers.has(rotation.new_token),
+    has_lost_caller: rotation.returning.any(
+      known => callers.all(caller => caller.spelling != known)
+    ),
   }
 
   needed = planned.final_tokens(holdings)
@@ -100,8 +112,13 @@ pub fn Reversal.after(self, step: Step, was: Holdings) -> Holdings {
 
       check_list(receiver, @final_tokens(was), was)
       edit list = now.receivers[receiver]
-      if list.listed.has(new_token) and list.needed_by_others.has(new_token) {
-        fail Obstacle.still_needed(receiver)
+      if list.listed.has(new_token) {
+        if list.needed_by_others.has(new_token) { fail Obstacle.still_needed(receiver) }
+
+        // That caller may have been ours when it was switched back, and not have reloaded since.
+        if @has_lost_caller and list.needs_any(@rotation.old_tokens) {
+          fail Obstacle.caller_moved(receiver)
+        }
       }
 
       list.listed.retain(token => token != new_token)

@@ -1,6 +1,5 @@
 // The undo command.
 import ./journal { Journal }
-import ./phases { Rotation }
 import ./problem { Problem }
 import ./reload
 import ./report
@@ -23,7 +22,7 @@ pub fn run(map: TokenMap, group: Group, timeout: Duration) {
   }
 
   // A resumed undo is recorded again, since the first run may have ended before its sync.
-  opened.record(group.name, Rotation { ..rotation, is_undoing: true })
+  opened.record(group.name, planned.rotation)
   if rotation.is_undoing { report.progress(group.name, "resuming the undo") }
   started = Job { map, group, reversal: planned, timeout }
   started.take_all_steps()
@@ -92,6 +91,8 @@ fn explain(obstacle: Obstacle, found: Survey) -> Problem {
     :switched_again(at) => "{found.callers[at].service.label} has the new token again"
     :new_token_back(at) => "{found.receivers[at].service.label} lists the new token again"
     :still_needed(at) => found.explain(:new_token_shared(at))
+    :caller_moved(at) => "a caller may have moved to another token before it reloaded, "
+      + "and still present the new one to {found.receivers[at].service.label}"
   }
 
   Problem { message }

@@ -197,3 +197,30 @@ test "an undo stops before it withdraws the new token from another token's calle
     expect_undone()
   })
 }
+
+test "an undo finishes if a caller that won't reload leaves the map" {
+  with_services(() => {
+    stop_at("cron", rotate_billing)
+    stop_at("cron", undo_billing)
+    write_file("map.json", map_of([
+      entry("billing", "web:TOKEN", "api:TOKENS db"),
+      entry("audit", "auditor", "api:TOKENS"),
+    ]))
+    write_file("cron.broken", "")
+    expect run_command(undo_billing).exit_code == 0
+    expect_undone()
+  })
+}
+
+test "a caller that was never switched can move to another token without holding up the undo" {
+  with_services(() => {
+    stop_at("web", rotate_billing)
+    if each(false, true) { stop_at("web", undo_billing) }
+    write_file("map.json", map_of([
+      entry("billing", "web:TOKEN", "api:TOKENS db"),
+      entry("own", "cron", "api:TOKENS db"),
+    ]))
+    expect run_command(undo_billing).exit_code == 0
+    expect_undone()
+  })
+}
