@@ -174,6 +174,16 @@ fn decode(contents: [u8]) -> Rotation? {
     return none
   }
 
+  prove every saved: Entry, recorded: Rotation {
+    if is_record_of(contents, saved, recorded) {
+      saved == entry and old_tokens == recorded.old_tokens
+    }
+  }
+
+  prove every saved: Entry, recorded: Rotation {
+    if is_record_of(contents, saved, recorded) { origins == recorded.origins }
+  }
+
   Rotation {
     old_tokens,
     new_token,

@@ -8,8 +8,7 @@ pub data Reversal {
   rotation: Rotation,
   // What each caller gets back if it's on the new token, in the map's order.
   own_tokens: List<Token?>,
-  // A receiver that rejects the new token could never confirm, so none is asked unless it has to
-  // be.
+  // It's false if no caller needs it, since a receiver that rejects the new token can't confirm.
   confirms_receivers: Bool,
   // Whether a caller that an earlier run had to switch back is no longer one of this token's.
   has_lost_caller: Bool,
@@ -31,6 +30,12 @@ pub type Obstacle =
 pub fn plan(rotation: Rotation, callers: [Service], holdings: Holdings) -> Reversal {
   require callers.size == holdings.callers.size
 
+  claim succeeds == can_begin(rotation, callers, holdings)
+  claim if succeeds { is_plan_for(result, rotation, callers) }
+  claim if succeeds {
+    result.confirms_receivers == holdings.callers.has(rotation.new_token)
+  }
+
   var returning = rotation.returning
   for at, caller in callers {
     if holdings.callers[at] == rotation.new_token { returning.push_unique(caller.spelling) }
@@ -50,7 +55,45 @@ pub fn plan(rotation: Rotation, callers: [Service], holdings: Holdings) -> Rever
   planned
 }
 
+// Each caller has an old token to end with, and every receiver lists it.
+pub spec fn can_begin(rotation: Rotation, callers: [Service], holdings: Holdings) -> Bool {
+  callers.size == holdings.callers.size and every at, held in holdings.callers {
+    if held == rotation.new_token {
+      own_token(rotation, callers[at].spelling) is some(own) and is_accepted(own, holdings)
+    } else {
+      rotation.old_tokens.has(held) and is_accepted(held, holdings)
+    }
+  }
+}
+
+spec fn is_accepted(token: Token, holdings: Holdings) -> Bool {
+  every receiver in holdings.receivers { receiver.listed.has(token) }
+}
+
+// It has the rotation's tokens, marked as being undone, and each caller's own.
+pub spec fn is_plan_for(planned: Reversal, rotation: Rotation, callers: [Service]) -> Bool {
+  planned.rotation.is_undoing
+    and planned.rotation.new_token == rotation.new_token
+    and planned.rotation.old_tokens == rotation.old_tokens
+    and planned.rotation.origins == rotation.origins
+    and planned.own_tokens.size == callers.size
+    and every at, caller in callers {
+      planned.own_tokens[at] == own_token(rotation, caller.spelling)
+    }
+}
+
 fn own_token(rotation: Rotation, caller: Spelling) -> Token? {
+  // A caller that was noted gets back what it held. Any other gets the only old token, or none.
+  claim if any origin in rotation.origins { origin.caller == caller } {
+    any origin in rotation.origins { origin.caller == caller and result == origin.token }
+  } else if rotation.old_tokens.size == 1 {
+    result == rotation.old_tokens[0]
+  } else {
+    result is none
+  }
+
+  claim if result is some(token) { rotation.old_tokens.has(token) }
+
   if rotation.origins.first_where(origin => origin.caller == caller) is some(origin) {
     return origin.token
   }
@@ -67,6 +110,13 @@ fn Reversal.final_token(self, caller: Size, holdings: Holdings) -> Token {
 }
 
 fn Reversal.final_tokens(self, holdings: Holdings) -> List<Token> {
+  require @own_tokens.size == holdings.callers.size
+  claim if succeeds {
+    result.size == holdings.callers.size and every caller in 0..holdings.callers.size {
+      ending(self, caller, holdings) == result[caller]
+    }
+  }
+
   var tokens = List<Token>()
   for caller in 0..holdings.callers.size { tokens.push(@final_token(caller, holdings)) }
   tokens
@@ -74,6 +124,10 @@ fn Reversal.final_tokens(self, holdings: Holdings) -> List<Token> {
 
 // A withdrawn token may have leaked, so a list that lacks one never gets it back.
 fn check_list(receiver: Size, final_tokens: [Token], holdings: Holdings) {
+  claim succeeds == every at in 0..final_tokens.size {
+    holdings.receivers[receiver].listed.has(final_tokens[at])
+  }
+
   for caller, token in final_tokens {
     if not holdings.receivers[receiver].listed.has(token) {
       fail Obstacle.old_token_missing(receiver, caller)
@@ -85,6 +139,32 @@ fn check_list(receiver: Size, final_tokens: [Token], holdings: Holdings) {
 // earlier steps' work still being there, and a step is safe to repeat.
 pub fn Reversal.after(self, step: Step, was: Holdings) -> Holdings {
   require @own_tokens.size == was.callers.size and has_file_for(step, was)
+
+  claim if succeeds { phases.locks_nobody_out(was, result) }
+  claim if succeeds and phases.accepts_everyone(was) { phases.accepts_everyone(result) }
+  claim succeeds == is_ready_for(self, step, was)
+
+  // No list gains a token. It only loses the new one, at its own last step, and then always does.
+  claim if succeeds {
+    every at, receiver in was.receivers {
+      every token: Token {
+        result.receivers[at].listed.has(token)
+          == (receiver.listed.has(token)
+            and not (step == :withdraw(at) and token == @rotation.new_token))
+      }
+    }
+  }
+
+  // A caller on the new token gets its own back at its own step. Any other keeps what it has.
+  claim if succeeds {
+    every at, held in was.callers {
+      if step == :switch_back(at) and held == @rotation.new_token {
+        @own_tokens[at] == result.callers[at]
+      } else {
+        result.callers[at] == held
+      }
+    }
+  }
 
   new_token = @rotation.new_token
   var now = copy was
@@ -128,6 +208,38 @@ pub fn Reversal.after(self, step: Step, was: Holdings) -> Holdings {
   now
 }
 
+spec fn is_ready_for(undo: Reversal, step: Step, holdings: Holdings) -> Bool {
+  new_token = undo.rotation.new_token
+  match step {
+    :confirm(at) => every caller in 0..holdings.callers.size {
+      ending(undo, caller, holdings) is some(token) and holdings.receivers[at].listed.has(token)
+    }
+    :switch_back(at) => (every earlier in 0..at { holdings.callers[earlier] != new_token })
+      and (undo.confirms_receivers or holdings.callers[at] != new_token)
+      and ending(undo, at, holdings) is some(token)
+      and is_accepted(token, holdings)
+    :withdraw(at) => (every token in holdings.callers {
+      undo.rotation.old_tokens.has(token) and holdings.receivers[at].listed.has(token)
+    })
+      and (every earlier in 0..at { not holdings.receivers[earlier].listed.has(new_token) })
+      and (not holdings.receivers[at].listed.has(new_token)
+        or every token in holdings.receivers[at].needed_by_others {
+          token != new_token and not (undo.has_lost_caller and undo.rotation.old_tokens.has(token))
+        })
+  }
+}
+
+spec fn ending(undo: Reversal, caller: Int, holdings: Holdings) -> Token? {
+  held = holdings.callers[caller]
+  if held == undo.rotation.new_token {
+    undo.own_tokens[caller]
+  } else if undo.rotation.old_tokens.has(held) {
+    held
+  } else {
+    none
+  }
+}
+
 pub fn has_file_for(step: Step, holdings: Holdings) -> Bool {
   match step {
     :confirm(receiver) | :withdraw(receiver) => receiver < holdings.receivers.size
@@ -137,6 +249,9 @@ pub fn has_file_for(step: Step, holdings: Holdings) -> Bool {
 
 // The tokens in the step's file.
 pub fn tokens_for(step: Step, holdings: Holdings) -> List<Token> {
+  claim if step is :confirm(at) | :withdraw(at) { result == holdings.receivers[at].listed }
+  claim if step is :switch_back(at) { result == [holdings.callers[at]] }
+
   match step {
     :confirm(receiver) | :withdraw(receiver) => holdings.receivers[receiver].listed
     :switch_back(caller) => [holdings.callers[caller]]
@@ -145,6 +260,11 @@ pub fn tokens_for(step: Step, holdings: Holdings) -> List<Token> {
 
 // Whether every caller is accepted with an old token, and no list has the new one.
 pub fn is_undone(rotation: Rotation, holdings: Holdings) -> Bool {
+  claim result
+    == (phases.accepts_everyone(holdings)
+      and (every token in holdings.callers { rotation.old_tokens.has(token) })
+      and every receiver in holdings.receivers { not receiver.listed.has(rotation.new_token) })
+
   holdings.callers.all(token => rotation.old_tokens.has(token))
     and holdings.receivers.all(receiver => not receiver.listed.has(rotation.new_token))
     and holdings.lockouts().is_empty()
