@@ -28,6 +28,13 @@ pub fn run(map: TokenMap, group: Group, journal: Journal, timeout: Duration) {
     }
   }
 
+  // Once an undo has begun, nothing is recorded or printed, and so no step is taken.
+  claim before Journal.record(_, _, rotation) { not rotation.is_undoing }
+  claim before report.progress(_, _) {
+    Journal.record returned _
+      or (last Journal.unfinished(_, _) returned some(kept) and not kept.is_undoing)
+  }
+
   // Nothing is saved, run or printed unless the first look at the files found every caller on an
   // old token or the new one.
   claim before Journal.record(_, _, rotation) {

@@ -1,12 +1,15 @@
 // The undo command.
+import io
 import ./journal { Journal }
+import ./phases
 import ./problem { Problem }
 import ./reload
 import ./report
 import ./reversal { Obstacle, Reversal, Step }
 import ./settings_file { SettingsFile }
 import ./survey { Survey }
-import ./token_map { Group, TokenMap }
+import ./token { Token }
+import ./token_map { Group, Service, TokenMap }
 
 data Job { map: TokenMap, group: Group, reversal: Reversal, timeout: Duration }
 
@@ -14,6 +17,49 @@ const nothing_to_undo = "no rotation is unfinished, so there's nothing to undo"
 
 // Begins to undo the group's unfinished rotation or resumes that undo, and takes it to its end.
 pub fn run(map: TokenMap, group: Group, timeout: Duration) {
+  // The undo is only begun if the journal has a rotation, and the first look at the files finds
+  // no reason to refuse. What's recorded is that rotation, marked as being undone.
+  claim before Journal.record(_, name, recorded) {
+    name == group.name
+      and last Journal.unfinished(_, asked) returned some(kept)
+      and asked == name
+      and last survey.inspect(_, _) returned seen
+      and reversal.can_begin(kept, group.callers, seen.holdings)
+      and last reversal.plan(_, _, _) returned planned
+      and reversal.is_plan_for(planned, kept, group.callers)
+      and planned.confirms_receivers == seen.holdings.callers.has(kept.new_token)
+      and recorded == planned.rotation
+  }
+
+  // Nothing is saved, run or printed until then.
+  claim before Job.take_all_steps(job) {
+    last Journal.record(_, _, recorded) returned _
+      and last reversal.plan(_, _, _) returned planned
+      and recorded == planned.rotation
+      and identical(job, Job { map, group, reversal: planned, timeout })
+  }
+
+  claim before report.progress(_, _) { Journal.record returned _ }
+  claim never uses io.make_private_folders
+
+  // Here and in each step, it's this token's files that are read.
+  claim before survey.inspect(seen_map, seen_group) {
+    (identical(seen_map, map) and seen_group == group)
+      or any Job.refreshed(_) returned job {
+        identical(seen_map, job.map) and seen_group == job.group
+      }
+  }
+
+  // The entry stays until every step is taken, and the files show that the new token is gone.
+  claim before Journal.forget(_, name) {
+    name == group.name
+      and last Job.take_all_steps(job) returned _
+      and last survey.inspect(_, _) returned seen
+      and reversal.is_undone(job.reversal.rotation, seen.holdings)
+  }
+
+  claim if succeeds { Journal.forget returned _ }
+
   opened = journal.open_if_made(map) else fail Problem { message: nothing_to_undo }
   rotation = opened.unfinished(group.name) else fail Problem { message: nothing_to_undo }
   found = survey.inspect(map, group)
@@ -37,6 +83,33 @@ pub fn run(map: TokenMap, group: Group, timeout: Duration) {
 }
 
 fn Job.take_all_steps(self) {
+  // If a caller may be switched back, then every receiver has confirmed a reload.
+  claim before Job.take_step(job, step) {
+    if step is :switch_back(_) and job.reversal.confirms_receivers {
+      every at in 0..@group.receivers.size { Job.take_step(step: :confirm(at)) returned _ }
+    }
+  }
+
+  // The new token isn't withdrawn until every caller has confirmed a reload with an old one.
+  claim before Job.take_step(_, step) {
+    if step is :withdraw(_) {
+      every at in 0..@group.callers.size { Job.take_step(step: :switch_back(at)) returned _ }
+    }
+  }
+
+  // Each step goes by the map and the links as they are when it begins.
+  claim before Job.take_step(job, _) {
+    last Job.refreshed(first) returned fresh
+      and identical(first, self)
+      and identical(job, fresh)
+      and Job.refreshed.calls.size > Job.take_step.calls.size
+  }
+
+  claim if succeeds {
+    (every at in 0..@group.callers.size { Job.take_step(step: :switch_back(at)) returned _ })
+      and every at in 0..@group.receivers.size { Job.take_step(step: :withdraw(at)) returned _ }
+  }
+
   if @reversal.confirms_receivers {
     for receiver in 0..@group.receivers.size { @refreshed().take_step(:confirm(receiver)) }
   }
@@ -47,6 +120,14 @@ fn Job.take_all_steps(self) {
 
 // The same job, with the map read and its links followed again.
 fn Job.refreshed(self) -> Job {
+  claim if succeeds {
+    (any token_map.load(from) returned map { from == @map.source and identical(result.map, map) })
+      and result.map.groups.has(result.group)
+      and result.group.is_written_like(@group)
+      and result.reversal == @reversal
+      and result.timeout == @timeout
+  }
+
   map = token_map.load(@map.source)
   group = map.groups.first_where(each => each.is_written_like(@group))
     else fail Problem { message: "the map's entry was changed during the undo" }
@@ -55,6 +136,50 @@ fn Job.refreshed(self) -> Job {
 }
 
 fn Job.take_step(self, step: Step) {
+  // What's saved locks nobody out, going by what the files held just before.
+  claim before SettingsFile.save(file, tokens) {
+    last survey.inspect(_, _) returned seen
+      and last Reversal.after(undo, planned_step, was) returned planned
+      and was == seen.holdings
+      and undo == @reversal
+      and planned_step == step
+      and phases.locks_nobody_out(seen.holdings, planned)
+      and tokens == reversal.tokens_for(step, planned)
+      and file.service == service_for(@group, step)
+      and file.tokens == reversal.tokens_for(step, seen.holdings)
+  }
+
+  // A list gains no token, and loses none but the new one, in the last phase. A caller's file only
+  // changes from the new token to its own, and only if the receivers were asked to confirm.
+  claim before SettingsFile.save(file, tokens) {
+    new_token = @reversal.rotation.new_token
+    match step {
+      :confirm(_) => tokens == file.tokens
+      :switch_back(at) => if file.tokens == [new_token] {
+        @reversal.confirms_receivers
+          and @reversal.own_tokens.get(at) is some(some(own))
+          and tokens == [own]
+      } else {
+        tokens == file.tokens
+      }
+      :withdraw(_) => every token: Token {
+        tokens.has(token) == (file.tokens.has(token) and token != new_token)
+      }
+    }
+  }
+
+  // A step only counts once its own service has confirmed a reload, after the save.
+  claim before reload.confirm(service, folder, timeout) {
+    SettingsFile.save returned _
+      and service == service_for(@group, step)
+      and folder == @map.folder
+      and timeout == @timeout
+  }
+
+  claim SettingsFile.save.calls.size <= 1
+
+  claim if succeeds { reload.confirm returned _ }
+
   found = survey.inspect(@map, @group)
   next = @reversal.after(step, found.holdings) catch obstacle { fail explain(obstacle, found) }
 
@@ -63,6 +188,13 @@ fn Job.take_step(self, step: Step) {
   was_saved = file.save(reversal.tokens_for(step, next))
   reload.confirm(file.service, @map.folder, @timeout)
   report.progress(@group.name, "{file.service.label}: {describe(step, was_saved)}, and reloaded")
+}
+
+spec fn service_for(group: Group, step: Step) -> Service? {
+  match step {
+    :confirm(receiver) | :withdraw(receiver) => group.receivers.get(receiver)
+    :switch_back(caller) => group.callers.get(caller)
+  }
 }
 
 fn file_for(step: Step, found: Survey) -> read SettingsFile {
