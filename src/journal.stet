@@ -180,6 +180,8 @@ fn decode(contents: [u8]) -> Rotation? {
     }
   }
 
+  // The callers' tokens read back as the old ones do. Without this step, the search takes far
+  // longer.
   prove every saved: Entry, recorded: Rotation {
     if is_record_of(contents, saved, recorded) { origins == recorded.origins }
   }
