@@ -1,7 +1,7 @@
 # Notes
 
 ## Open questions
-None.
+- Should an undo stop for a caller that was given to another token after it was switched back? The ticket only has it stop for one that presents the new token. But this one may not have reloaded, so for now it stops, as a rotation does (see "The third phase also stops", below).
 
 ## Rules that must always hold
 1. Wherever a rotation or an undo stops, even at a kill or a power cut, each caller's file holds a token that all its receivers list.
@@ -27,7 +27,7 @@ None.
 - The old tokens are whatever the callers present when a rotation begins. Any other token in a list stays.
 - A running rotation stops when it comes to switch a caller that has neither an old token nor the new one.
 - `rotate` finishes an unfinished rotation in place of starting one, however long ago that began, unless its undo has begun.
-- A caller's token is replaced where it stands, and keeps the blanks around it and its line ending, so that an undo can restore them.
+- A caller's token is replaced where it stands, and keeps the blanks around it and its line ending, so that an undo can restore them. For the same reason, a carriage return at the very end of a file stays there.
 - An undo that skipped its first phase stops if a caller then turns up on the new token. The next run begins with that phase.
 - A running undo stops at a caller that has neither an old token nor the new one, at a list that has lost a token which a caller would end with, and at a file that has the new token again after its step.
 - An undo's refusals also apply when it's resumed, and it then stays unfinished.
