@@ -27,7 +27,7 @@
 - The old tokens are whatever the callers present when a rotation begins. Any other token in a list stays.
 - A running rotation stops when it comes to switch a caller that has neither an old token nor the new one.
 - `rotate` finishes an unfinished rotation in place of starting one, however long ago that began, unless its undo has begun.
-- A caller's token is replaced where it stands, and keeps the blanks around it and its line ending, so that an undo can restore them. For the same reason, a carriage return at the very end of a file stays there.
+- A switch drops the blanks around a caller's token, since a service may take them as part of it. An undo puts them back, unless an earlier version dropped them or the entry has been reformatted since.
 - An undo that skipped its first phase stops if a caller then turns up on the new token. The next run begins with that phase.
 - A running undo stops at a caller that has neither an old token nor the new one, at a list that has lost a token which a caller would end with, and at a file that has the new token again after its step.
 - An undo's refusals also apply when it's resumed, and it then stays unfinished.

@@ -9,7 +9,7 @@ import file_trees
 import io
 import json { Json }
 import unix
-import ./phases { Origin, Rotation }
+import ./phases { CallerMargins, Origin, Rotation }
 import ./problem { Problem }
 import ./token { Token }
 import ./token_map { Spelling, TokenMap }
@@ -18,6 +18,7 @@ data Entry {
   old_tokens: List<Text>,
   new_token: Text,
   origins: List<SavedOrigin> = [],
+  margins: List<CallerMargins> = [],
   is_undoing: Bool = false,
   returning: List<Spelling> = [],
 }
@@ -190,6 +191,7 @@ fn decode(contents: [u8]) -> Rotation? {
     old_tokens,
     new_token,
     origins,
+    margins: entry.margins,
     is_undoing: entry.is_undoing,
     returning: entry.returning,
   }
@@ -214,6 +216,7 @@ pub fn Journal.record(self, name: Str, rotation: Rotation) {
       caller: origin.caller,
       token: origin.token.expose(),
     }),
+    margins: rotation.margins,
     is_undoing: rotation.is_undoing,
     returning: rotation.returning,
   }
@@ -224,6 +227,7 @@ pub fn Journal.record(self, name: Str, rotation: Rotation) {
 spec fn is_record_of(contents: [u8], saved: Entry, rotation: Rotation) -> Bool {
   json.spells(contents, saved)
     and saved.new_token == rotation.new_token.expose()
+    and saved.margins == rotation.margins
     and saved.is_undoing == rotation.is_undoing
     and saved.returning == rotation.returning
     and saved.old_tokens.size == rotation.old_tokens.size

@@ -1,4 +1,5 @@
 // The rules of a rotation, on plain values: what each step may change, and when.
+import ./syntax { Margins }
 import ./token { Token }
 import ./token_map { Spelling }
 
@@ -17,6 +18,8 @@ pub data Rotation {
   new_token: Token,
   // This is empty if an earlier version began the rotation.
   origins: List<Origin> = [],
+  // The blanks that each caller's switch drops, for an undo to put back.
+  margins: List<CallerMargins> = [],
   // Once this is set, the rotation can only be undone.
   is_undoing: Bool = false,
   // The callers that the undo has found on the new token, and that may still be running with it.
@@ -25,6 +28,12 @@ pub data Rotation {
 
 // The token that a caller held when the rotation began.
 pub data Origin { caller: Spelling, token: Token }
+
+pub data CallerMargins { caller: Spelling, margins: Margins }
+
+pub fn Rotation.margins_of(self, caller: Spelling) -> Margins? {
+  @margins.first_where(noted => noted.caller == caller)?.margins
+}
 
 // A change to one file.
 pub type Step = add(receiver: Size) | switch(caller: Size) | withdraw(receiver: Size)

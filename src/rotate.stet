@@ -1,6 +1,6 @@
 // The rotate command.
 import ./journal { Journal }
-import ./phases { Obstacle, Origin, Rotation, Step }
+import ./phases { CallerMargins, Obstacle, Origin, Rotation, Step }
 import ./problem { Problem }
 import ./reload
 import ./report
@@ -24,7 +24,12 @@ pub fn run(map: TokenMap, group: Group, journal: Journal, timeout: Duration) {
   // A restart goes on with the journal's tokens. New ones are only planned if it has none.
   claim before Journal.record(_, _, rotation) {
     any Journal.unfinished(_, name) returned kept {
-      name == group.name and (kept == rotation or (kept is none and plan returned rotation))
+      name == group.name
+        and if kept is some(left) {
+          differ_only_in_margins(left, rotation)
+        } else {
+          any plan(_) returned planned { differ_only_in_margins(planned, rotation) }
+        }
     }
   }
 
@@ -76,7 +81,7 @@ pub fn run(map: TokenMap, group: Group, journal: Journal, timeout: Duration) {
   }
 
   found = survey.inspect(map, group)
-  rotation = if left is some(unfinished) {
+  var rotation = if left is some(unfinished) {
     check_resumable(unfinished, found, journal.path_of(group.name))
     report.progress(group.name, "resuming at {unfinished.phase(found.holdings).title}")
     unfinished
@@ -84,6 +89,8 @@ pub fn run(map: TokenMap, group: Group, journal: Journal, timeout: Duration) {
     check_no_overlap(journal, found)
     plan(found)
   }
+
+  rotation.margins.extend(new_margins(rotation, found))
 
   // A resumed rotation is recorded again, since the first run may have ended before its sync.
   journal.record(group.name, rotation)
@@ -97,6 +104,22 @@ pub fn run(map: TokenMap, group: Group, journal: Journal, timeout: Duration) {
 
   journal.forget(group.name)
   report.progress(group.name, "rotated")
+}
+
+spec fn differ_only_in_margins(one: Rotation, other: Rotation) -> Bool {
+  one == Rotation { ..other, margins: one.margins }
+}
+
+// A restart may find callers to switch whose margins the first run didn't note.
+fn new_margins(rotation: Rotation, found: Survey) -> List<CallerMargins> {
+  found.callers.filter_map(file => {
+    caller = file.service.spelling
+    if file.tokens.has(rotation.new_token) or rotation.margins_of(caller) is not none {
+      return none
+    }
+
+    CallerMargins { caller, margins: file.margins() }
+  })
 }
 
 // If the tokens have been replaced by hand, the first step would list a discarded one again.

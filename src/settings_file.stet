@@ -4,7 +4,7 @@ import file_details
 import io
 import unix
 import ./problem { Problem }
-import ./syntax
+import ./syntax { Margins }
 import ./token { Token }
 import ./token_map { Service }
 
@@ -72,9 +72,21 @@ pub fn SettingsFile.presented(self) -> Token {
   token
 }
 
+// The blanks around the token in a caller's file.
+pub fn SettingsFile.margins(self) -> Margins {
+  require @tokens.size == 1
+
+  syntax.margins(@contents(), @service.place.key) catch _ { panic("its token has been read") }
+}
+
+fn SettingsFile.contents(self) -> [u8] {
+  @snapshot.bytes else panic("a missing file is never read")
+}
+
 // Makes the file hold these tokens, atomically and durably. Returns false if it already held them.
-// Fails if someone has edited it since it was read.
-pub fn SettingsFile.save(self, tokens: [Token]) -> Bool {
+// Fails if someone has edited it since it was read. A caller that's switched back is given the
+// margins that its token had.
+pub fn SettingsFile.save(self, tokens: [Token], margins: Margins? = none) -> Bool {
   // What's written goes to the service's own file, and reads back as these tokens.
   claim before file_changes.Snapshot.replace_if_unchanged(seen, to, contents, _) {
     identical(seen, @snapshot)
@@ -117,8 +129,13 @@ pub fn SettingsFile.save(self, tokens: [Token]) -> Bool {
       fail problem(@service, "it belongs to another user, and only root can keep it theirs")
     }
 
-    contents = @snapshot.bytes else panic("a missing file is never read")
-    @snapshot.replace_if_unchanged(path, syntax.write(contents, @service.place.key, tokens))
+    edited = if margins is some(dropped) and tokens is [token] {
+      syntax.write_back(@contents(), @service.place.key, token, dropped)
+    } else {
+      syntax.write(@contents(), @service.place.key, tokens)
+    }
+
+    @snapshot.replace_if_unchanged(path, edited)
     true
   } catch e {
     fail match e {

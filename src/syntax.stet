@@ -31,9 +31,7 @@ pub fn read(contents: [u8], key: Text?) -> List<Token> {
 pub fn write(contents: [u8], key: Text?, tokens: [Token]) -> List<u8> {
   claim if succeeds { read(result, key) == tokens }
 
-  edited = if tokens is [replacement] and read(contents, key) is [only] {
-    replace_only(contents, key, only, replacement)
-  } else if key is some(name) {
+  edited = if key is some(name) {
     write_value(contents, name, tokens)
   } else {
     write_lines(contents, tokens)
@@ -41,6 +39,53 @@ pub fn write(contents: [u8], key: Text?, tokens: [Token]) -> List<u8> {
 
   if read(edited, key) != tokens { fail Flaw.not_writable }
   edited
+}
+
+// The blanks around a caller's token, in its quotes or on its line. `write` doesn't give them to
+// another token, since a service may take them as part of it.
+pub data Margins { before: Text, after: Text }
+
+// The contents have to hold one token.
+pub fn margins(contents: [u8], key: Text?) -> Margins {
+  span = find_entry(contents, key)
+  entry = contents[span.from..span.end]
+  Margins {
+    before: entry[..entry.size - entry.trim_start().size].utf8_lossy(),
+    after: entry[entry.trim_end().size..].utf8_lossy(),
+  }
+}
+
+// Reverses a `write` that replaced this token, and dropped these margins.
+pub fn write_back(contents: [u8], key: Text?, token: Token, dropped: Margins) -> List<u8> {
+  claim if succeeds { read(result, key) == [token] }
+
+  // They may mean something else if the entry has been edited since, as by taking out its quotes.
+  restored = with_entry(contents, key, token, dropped)
+  edited = if write(restored, key, read(contents, key)) == contents {
+    restored
+  } else {
+    with_entry(contents, key, token, margins(contents, key))
+  }
+
+  if read(edited, key) != [token] { fail Flaw.not_writable }
+  edited
+}
+
+fn with_entry(contents: [u8], key: Text?, token: Token, around: Margins) -> List<u8> {
+  span = find_entry(contents, key)
+  concat([contents[..span.from], around.before, token.expose(), around.after, contents[span.end..]])
+}
+
+// The key's value, or with no key the first token's line.
+fn find_entry(contents: [u8], key: Text?) -> Span {
+  if key is some(name) { return find_value(contents, name) }
+  var from = 0
+  for line in contents.split('\n') {
+    if not is_blank_or_comment(line) { return Span { from, end: from + line.size } }
+    from += line.size + 1
+  }
+
+  fail Flaw.missing
 }
 
 // Where a value is, without its quotes.
@@ -128,23 +173,6 @@ fn value_span(line: [u8], start: Size) -> Span {
   Span { from: min(from, end), end }
 }
 
-// The blanks around the token and its line ending are kept, so that an undo restores every byte.
-fn replace_only(contents: [u8], key: Text?, only: Token, replacement: Token) -> List<u8> {
-  span = if key is some(name) { find_value(contents, name) } else { find_token_line(contents) }
-  entry = contents[span.from..span.end].replace(only.expose(), replacement.expose())
-  concat([contents[..span.from], entry, contents[span.end..]])
-}
-
-fn find_token_line(contents: [u8]) -> Span {
-  var from = 0
-  for line in contents.split('\n') {
-    if not is_blank_or_comment(line) { return Span { from, end: from + line.size } }
-    from += line.size + 1
-  }
-
-  panic("a token was read from these lines")
-}
-
 // The tokens that stay keep their spaces, which a service may take as part of them.
 fn write_value(contents: [u8], key: Str, tokens: [Token]) -> List<u8> {
   span = find_value(contents, key)
@@ -183,22 +211,17 @@ fn read_lines(contents: [u8]) -> List<Token> {
 // The tokens that stay keep their lines, and new ones go where the last token was.
 fn write_lines(contents: [u8], tokens: [Token]) -> List<u8> {
   ending = if contents.contains("\r\n") { "\r\n" } else { "\n" }
-  var edited = List<u8>(), kept = 0, insert_at = 0
-
-  // A carriage return at the very end stays there, so that it never becomes part of a line ending.
-  end = (contents.find_last_where(byte => byte != '\r') else -1) + 1
-
-  // This makes the last line end as the others do.
-  padded = concat([contents[..end], ending.trim_suffix("\n")])
+  var edited = List<u8>(), kept = 0, insert_at = 0, was_dropped = false
+  padded = concat([contents, ending.trim_suffix("\n")])  // So the last line ends as the others do.
   for line in padded.split('\n') {
     found = Token.parse(line.trim())
-    if found is some(token) and tokens.get(kept) == token {
-      kept += 1
-    } else if found is not none {
+    was_dropped = found is not none and tokens.get(kept) != found
+    if was_dropped {
       insert_at = edited.size
       continue
     }
 
+    if found is not none { kept += 1 }
     edited.extend(line)
     edited.push('\n')
     if found is not none { insert_at = edited.size }
@@ -208,7 +231,15 @@ fn write_lines(contents: [u8], tokens: [Token]) -> List<u8> {
   var whole = concat([edited[..insert_at], added, edited[insert_at..]])
 
   // Every line was given an ending above, though the last had none.
-  whole.truncate(whole.size - if whole.ends_with("\r\n") { 2 } else { min(whole.size, 1) })
-  whole.extend(contents[end..])
+  _ = whole.pop()
+
+  // A carriage return stays if it ended the file, either now or before its last token was added.
+  has_lost_last_line = was_dropped and added.is_empty()
+  if whole.ends_with("\r")
+      and ending == "\r\n"
+      and (whole.contains("\r\n") or not has_lost_last_line) {
+    _ = whole.pop()
+  }
+
   whole
 }

@@ -1,4 +1,4 @@
-import ./helpers { tokens }
+import ./helpers { one_token, tokens }
 
 fn rewritten(contents: Str, key: Text?, words: Str) -> Text {
   write(contents, key, tokens(words)).utf8_lossy()
@@ -213,9 +213,16 @@ test "a list's other entries keep every byte through a rotation" (first: Entry, 
   expect rewritten(added, "K", "{listed} new") == "K='{above}{below},new'"
 }
 
-test "a token that's replaced keeps its blanks and its line ending" {
-  expect rewritten("K=' a\t' # a\n", "K", "b") == "K=' b\t' # a\n"
-  expect rewritten("# a\r\n  a \n# end", none, "b") == "# a\r\n  b \n# end"
+test "a token's margins aren't given to the one that replaces it" {
+  expect rewritten("K=' a\t' # a\n", "K", "b") == "K='b' # a\n"
+  expect rewritten("# a\n  a \n# end", none, "b") == "# a\nb\n# end"
+}
+
+test "margins aren't put back in an entry that has been edited since" {
+  dropped = margins("K=' a '", "K")
+  expect write_back("K=b\n", "K", one_token("a"), dropped) == "K=a\n".bytes
+  expect write_back("K='b\t'", "K", one_token("a"), dropped) == "K='a\t'".bytes
+  expect write_back("b\n", none, one_token("a"), margins("a\r\n", none)) == "a\n".bytes
 }
 
 // Switches a caller's token, or adds one to a list, and expects the way back to restore every byte.
@@ -225,8 +232,9 @@ fn expect_reversible(contents: Str, key: Text?) {
   // A rotation can't be undone on a list that had no token.
   if listed.is_empty() { return }
   expect write(write(contents, key, listed + tokens("new")), key, listed) == contents.bytes
-  if listed.size == 1 {
-    expect write(write(contents, key, tokens("new")), key, listed) == contents.bytes
+  if listed is [only] {
+    switched = write(contents, key, tokens("new"))
+    expect write_back(switched, key, only, margins(contents, key)) == contents.bytes
   }
 }
 

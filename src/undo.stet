@@ -8,6 +8,7 @@ import ./report
 import ./reversal { Obstacle, Reversal, Step }
 import ./settings_file { SettingsFile }
 import ./survey { Survey }
+import ./syntax { Margins }
 import ./token { Token }
 import ./token_map { Group, Service, TokenMap }
 
@@ -183,9 +184,15 @@ fn Job.take_step(self, step: Step) {
   found = survey.inspect(@map, @group)
   next = @reversal.after(step, found.holdings) catch obstacle { fail explain(obstacle, found) }
 
-  // A save that changes nothing still syncs the file, which the next steps rely on.
   file = file_for(step, found)
-  was_saved = file.save(reversal.tokens_for(step, next))
+  margins: Margins? = if step is :switch_back(_) {
+    @reversal.rotation.margins_of(file.service.spelling) else file.margins()
+  } else {
+    none
+  }
+
+  // A save that changes nothing still syncs the file, which the next steps rely on.
+  was_saved = file.save(reversal.tokens_for(step, next), margins)
   reload.confirm(file.service, @map.folder, @timeout)
   report.progress(@group.name, "{file.service.label}: {describe(step, was_saved)}, and reloaded")
 }

@@ -224,3 +224,20 @@ test "a caller that was never switched can move to another token without holding
     expect_undone()
   })
 }
+
+test "a caller's blanks come back, even if it joined the map before a restart switched it" {
+  with_services(() => {
+    padded = each("\told-secret \n", "old-secret\r", "\r\nold-secret\n")
+    write_file("cron", padded)
+    if each(false, true) {
+      map = text_of("map.json")
+      write_file("map.json", map_of([entry("billing", "web:TOKEN", "api:TOKENS db")]))
+      stop_at("web", rotate_billing)
+      write_file("map.json", map)
+    }
+
+    for _ in 0..2 { stop_at("cron", rotate_billing) }
+    stop_at("web", undo_billing)
+    expect run_command(undo_billing).exit_code == 0 and text_of("cron") == padded
+  })
+}
