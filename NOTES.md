@@ -1,14 +1,14 @@
 # Notes
 
 ## Open questions
-- Should an undo stop for a caller that was given to another token after it was switched back? The ticket only has it stop for one that presents the new token. But this one may not have reloaded, so for now it stops, as a rotation does (see "The third phase also stops", below).
+- Is it enough to hide the map's own tokens in a failed check's output? The ticket shows that output as it is, but rule 5 outranks it, so they're hidden. Any other secret that a check prints, such as a password or another map's token, can't be recognized and is shown.
 
 ## Rules that must always hold
 1. Wherever a rotation or an undo stops, even at a kill or a power cut, each caller's file holds a token that all its receivers list.
 2. No caller is switched until every receiver has confirmed a reload with the new token.
 3. An old token stays until every caller has confirmed its reload.
 4. A restart goes by what the files hold, and finishes the same rotation or undo. A rotation is only called done when no receiver lists an old token, and an undo when no file has the new one.
-5. Tokens never appear in reports, or in temporary files that others can read. Others are users who are neither a settings file's owner nor in its group or ACL.
+5. Tokens never appear in reports, even if a reload check prints them, or in temporary files that others can read. Others are users who are neither a settings file's owner nor in its group or ACL.
 6. The rest of a settings file is left alone: its other settings, other callers' tokens, comments, owner and permissions, including its ACL.
 7. A list gains no token but the new one.
 8. A restart that finds a caller on an unknown token changes no file and runs no check.
@@ -19,6 +19,8 @@
 13. Once an undo has begun, even if it's killed, the new token is never again added to a list or given to a caller.
 14. A refused undo changes no file, runs no check, prints no progress and hasn't begun.
 15. After an undo, the settings files are byte for byte as before the rotation, if nothing else has edited them.
+16. Whether a check confirms depends only on how it ends, however much it prints.
+17. A service that a check leaves running isn't waited for, and keeps running even if it prints after `retoken` has exited.
 
 ## Other rules
 - A rotation doesn't begin if a caller is already locked out, or if another token's caller presents the same value to one of its lists.
@@ -43,6 +45,11 @@
 - A token's name has only letters, digits, `-` and `_`.
 - One rotation or undo runs at a time for each journal. Another command waits 2 seconds for it, and then exits with 1.
 - A reload check has no time limit without `--timeout`. One that's cut short is killed with all that it started, and one that exits may leave a service running.
+- Each character of a token in a failed check's output becomes `#`, before the line is cut. So does a token's start, of 8 characters or more, at the end of a line, since a kill may have cut it short.
+- The tokens that are hidden are those in the journal, those in the step's files before the check, and those in all the map's files after it. If a setting can't be parsed, every word outside its file's comment lines is hidden. A missing file has none.
+- If one of those files can't be read, or an entry in the journal is damaged, a line that says so takes the output's place.
+- No output is shown for a check that's stopped because `retoken` got a signal.
+- What a service prints between its start and its check's end counts as the check's output.
 - A kill can leave a hidden temporary file beside a settings file, open to nobody who couldn't read that file at the time. The restart removes it, and may remove other abandoned saves in that folder.
 - The map is read, and its links are followed, before each step. A rotation or an undo stops if its own token's entry has changed, and a restart goes on with the new entry.
 - A mistake in the map is only located by name if the file has a `"reload"` in it, since another file's names may be tokens.
