@@ -29,6 +29,27 @@ pub fn Token.generate() -> Token {
 
 pub fn Token.expose(self) -> Str { @text }
 
+// Less of a token's start than this may well be an ordinary word.
+const shortest_part = 8
+
+// The line with a `#`, which no token has, for each byte of these tokens. They may overlap, and the
+// line may end partway through one.
+pub fn hide(line: [u8], tokens: [Token]) -> List<u8> {
+  var hidden: List<u8> = copy line
+  for token in tokens {
+    secret = token.text.bytes
+    if not line.contains(secret.first_items(shortest_part)) { continue }
+    for at in 0..line.size {
+      part = line[at..].first_items(secret.size)
+      if part == secret or (part.size >= shortest_part and secret.starts_with(part)) {
+        for each in at..at + part.size { hidden[each] = '#' }
+      }
+    }
+  }
+
+  hidden
+}
+
 test "hex, base64 and prefixed tokens are kept as they are" {
   word = each("9f86d081", "a+b/cw==", "sk_live-1.2~3:4!")
   expect Token.parse(word)?.expose() == word
@@ -42,4 +63,22 @@ test "other things that a settings file may hold aren't tokens" {
 test "a generated token is long, and can be read back" {
   token = Token.generate()
   expect token.expose().size == 64 and Token.parse(token.expose()) == token
+}
+
+fn hidden(line: Str, words: Str) -> Text {
+  hide(line, words.words().map(word => Token { text: word })).utf8_lossy()
+}
+
+test "a token is hidden wherever it is, and nothing else changes" {
+  expect hidden("K=abc, \"xabcx\" ab é", "abc other") == "K=###, \"x###x\" ab é"
+}
+
+test "tokens that overlap or hold each other are hidden whole" {
+  expect hidden("abcdef.", each("abc abcdef", "abcdef abc", "abcd cdef")) == "######."
+  expect hidden("ababa", "aba") == "#####"
+}
+
+test "so is the start of a token that ends the line, unless it's short" {
+  expect hidden("K=01234567", "0123456789") == "K=########"
+  expect hidden("K=0123456", "0123456789") == "K=0123456"
 }
