@@ -10,7 +10,7 @@ fn outcome(script: Script, reload: CommandLine = command) -> Text {
   place = Place { file: "/etc/api", key: none }
   spelling = Spelling { file: "api", key: none }
   confirm(Service { label: "api", spelling, place, reload }, "/etc", 1m) catch e {
-    return e.message
+    return ([e.message] + e.output.show([])).join("\n")
   }
 
   "confirmed"
@@ -21,9 +21,9 @@ test "a check that exits with 0 confirms, and gets its arguments as they're writ
   expect Exec.calls == [command]
 }
 
-test "a failed check's output isn't repeated" {
-  script = Script { code: 3, steps: [:stdout("secret"), :stderr("secret")] }
-  expect outcome(script) == "api: its reload check exited with 3"
+test "a failed check's output is kept apart from the message, in the order that it was written" {
+  script = Script { code: 3, steps: [:stdout("a\n"), :stderr("b\n"), :sleep(1s), :stdout("c")] }
+  expect outcome(script) == "api: its reload check exited with 3\n  | a\n  | b\n  | c"
 }
 
 test "a check that hangs doesn't confirm" {

@@ -286,7 +286,10 @@ fn Job.take_step(self, step: Step) {
 
   file = found.file_for(step)
   was_saved = file.save(next.tokens_for(step))
-  reload.confirm(file.service, @map.folder, @timeout)
+  reload.confirm(file.service, @map.folder, @timeout) catch failure {
+    fail Problem { message: failure.message }
+  }
+
   report.progress(@group.name, "{file.service.label}: {describe(step, was_saved)}, and reloaded")
 }
 

@@ -193,7 +193,10 @@ fn Job.take_step(self, step: Step) {
 
   // A save that changes nothing still syncs the file, which the next steps rely on.
   was_saved = file.save(reversal.tokens_for(step, next), margins)
-  reload.confirm(file.service, @map.folder, @timeout)
+  reload.confirm(file.service, @map.folder, @timeout) catch failure {
+    fail Problem { message: failure.message }
+  }
+
   report.progress(@group.name, "{file.service.label}: {describe(step, was_saved)}, and reloaded")
 }
 

@@ -20,6 +20,35 @@ expect_exit 0 "$PROGRAM" rotate etc/map.json billing
 is_running "$(cat etc/pid)" || fail "the service was killed"
 kill "$(cat etc/pid)"
 
+# It can print far more than a pipe holds after retoken has exited, whether its check confirmed or
+# not. What reads that ends when the service does.
+service='(for _ in $(seq 300); do [ -e go ] && break; sleep 0.1; done
+  seq 200000 && seq 200000 >&2 && touch printed) &'
+for code in 0 1; do
+  make_services "if [ ! -e pipe ]; then readlink /proc/\$\$/fd/2 | tee pipe; $service fi; exit $code"
+  expect_exit "$code" "$PROGRAM" rotate etc/map.json billing
+  is_open() { ls -l /proc/[0-9]*/fd 2> /dev/null | grep -qF "$(cat etc/pipe)"; }
+  is_open && [ ! -e etc/printed ] || fail "the service was killed or waited for"
+  touch etc/go
+  wait_until '[ -e etc/printed ] && ! is_open'
+done
+
+# Nor is one that never stops printing waited for.
+make_services 'if [ ! -e pid ]; then timeout 60 yes & echo $! > pid; sleep 0.1; fi'
+expect_exit 0 "$PROGRAM" rotate etc/map.json billing
+is_running "$(cat etc/pid)" || fail "the service was killed or waited for"
+kill "$(cat etc/pid)"
+
+# A check confirms however much it prints, even with no room for that in a file.
+make_services 'set -e; seq 3000000; head -c 200000000 /dev/zero >&2'
+(ulimit -f 100; expect_exit 0 "$PROGRAM" rotate etc/map.json billing)
+expect_rotated
+
+# One that prints without end still times out.
+make_services 'exec yes'
+expect_exit 1 "$PROGRAM" rotate etc/map.json billing --timeout 1s
+expect_text out 'its reload check timed out'
+
 hang='if [ "$1" = web ] && [ ! -e pid ]; then sleep 60 & echo $! > pid; wait; fi'
 
 # A check that times out is killed with all that it started.
