@@ -9,7 +9,7 @@ import server/scenarios {
 }
 import ./helpers { entry, map_of }
 import ./machine {
-  everyone_is_accepted, expect_rotated, set_mode, text_of, whole_disk, with_services,
+  everyone_is_accepted, expect_rotated, set_mode, shown_output, text_of, whole_disk, with_services,
 }
 
 with scenarios
@@ -44,7 +44,8 @@ fn link(name: Str, target: Str) {
 // Leaves billing's rotation unfinished, with every caller switched.
 fn stop_after_switch() {
   write_file("cron.broken", "")
-  expect run_command(rotate_billing).stderr.ends_with("cron: its reload check exited with 7\n")
+  expect run_command(rotate_billing).stderr
+    .ends_with("cron: its reload check exited with 7\n{shown_output("cron")}")
   remove_file("cron.broken")
 }
 

@@ -21,7 +21,8 @@ const most_operations = 400
 fn expect_no_token(result: CommandResult) {
   printed = result.stdout + result.stderr
   expect not printed.contains("secret")
-  expect printed.split_in(ascii_set(" \n:,\"=")).all(word => word.size < 64)
+  expect printed.split_in(ascii_set(" \n:,\"="))
+    .all(word => word.size < 64 or word == "#".repeat(64))
 }
 
 // No file that has a token in it may be open to everyone, whether it's finished or not.

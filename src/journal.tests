@@ -90,6 +90,7 @@ test "a damaged entry is neither quoted nor taken for a missing one" {
     )
     expect journal.unfinished("billing") fails Problem {
       message: "/here/map.json.rotations/billing is damaged",
+      details: [],
     }
   })
 }
@@ -97,7 +98,10 @@ test "a damaged entry is neither quoted nor taken for a missing one" {
 test "only one command at a time has the journal" {
   on_machine(map => {
     _first = open_to_edit(map)
-    expect open_to_edit(map) fails Problem { message: "another retoken is using this map" }
+    expect open_to_edit(map) fails Problem {
+      message: "another retoken is using this map",
+      details: [],
+    }
   })
 }
 

@@ -103,11 +103,25 @@ pub fn expect_undone() {
   expect read_file("map.json.rotations/billing") is none
 }
 
+// How a report shows what this service's check prints, which is its file twice.
+pub fn shown_output(service: Str) -> Text {
+  var contents = text_of(service)
+  for word in text_of(service).split_in(ascii_set(" \t\r\n=\",")) {
+    if word.ends_with("-secret") or word == "second" or word.size == 64 {
+      contents = contents.replace(word, "#".repeat(word.size))
+    }
+  }
+
+  lines = contents.lines().filter(line => not line.is_blank())
+  lines.map(line => "  | {line.trim_end()}\n").join("").repeat(2)
+}
+
 // Runs the command until this service's first reload check, which fails.
 pub fn stop_at(service: Str, command: Str) {
   write_file("{service}.broken", "")
   result = run_command(command)
-  expect result.exit_code == 1 and result.stderr.ends_with("its reload check exited with 7\n")
+  expect result.exit_code == 1
+  expect result.stderr.ends_with("its reload check exited with 7\n{shown_output(service)}")
   remove_file("{service}.broken")
 }
 

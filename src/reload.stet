@@ -48,6 +48,8 @@ pub fn confirm(service: Service, folder: Path, timeout: Duration) {
     })
   }
 
+  // A check that's stopped because we are hasn't failed, so its output explains nothing.
+  if status is :canceled { fail failure(service, status, Tail.new()) }
   if status is not :exited(0) { fail failure(service, status, output) }
 }
 

@@ -9,8 +9,9 @@ pub fn progress(name: Str, line: Str) {
 
 pub fn failure(problem: Problem) {
   io.print_error(printf.replace_control_chars("retoken: {problem.message}"))
+  for line in problem.details { io.print_error(printf.replace_control_chars(line)) }
 }
 
 pub fn failure_of(name: Str, problem: Problem) {
-  failure(Problem { message: "{name}: {problem.message}" })
+  failure(Problem { ..problem, message: "{name}: {problem.message}" })
 }

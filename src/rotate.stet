@@ -1,4 +1,5 @@
 // The rotate command.
+import ./failed_check
 import ./journal { Journal }
 import ./phases { CallerMargins, Obstacle, Origin, Rotation, Step }
 import ./problem { Problem }
@@ -14,7 +15,7 @@ data Job { map: TokenMap, group: Group, rotation: Rotation, timeout: Duration }
 // Starts a rotation of the group's token or resumes the unfinished one, and takes it to its end.
 pub fn run(map: TokenMap, group: Group, journal: Journal, timeout: Duration) {
   // The tokens are in the journal before any settings file changes.
-  claim before Job.take_all_steps(job) {
+  claim before Job.take_all_steps(job, _) {
     last Journal.record(_, name, recorded) returned _
       and name == job.group.name
       and recorded == job.rotation
@@ -68,7 +69,7 @@ pub fn run(map: TokenMap, group: Group, journal: Journal, timeout: Duration) {
   // The tokens stay in the journal until every step is taken, and the files show it's finished.
   claim before Journal.forget(_, name) {
     name == group.name
-      and last Job.take_all_steps(job) returned _
+      and last Job.take_all_steps(job, _) returned _
       and last survey.inspect(_, _) returned seen
       and phases.is_finished(job.rotation, seen.holdings)
   }
@@ -95,7 +96,7 @@ pub fn run(map: TokenMap, group: Group, journal: Journal, timeout: Duration) {
   // A resumed rotation is recorded again, since the first run may have ended before its sync.
   journal.record(group.name, rotation)
   started = Job { map, group, rotation, timeout }
-  started.take_all_steps()
+  started.take_all_steps(journal)
 
   ended = started.refreshed()
   if rotation.phase(survey.inspect(ended.map, ended.group).holdings) is not :all_saved {
@@ -189,23 +190,23 @@ fn plan(found: Survey) -> Rotation {
 
 // A resumed rotation takes every step too. That saves only the files that still need it, but runs
 // each reload check again, because a saved file doesn't show that its service has reloaded.
-fn Job.take_all_steps(self) {
+fn Job.take_all_steps(self, journal: Journal) {
   // No caller is switched until every receiver has confirmed a reload with the new token.
-  claim before Job.take_step(_, step) {
+  claim before Job.take_step(_, step, _) {
     if step is :switch(_) {
       every at in 0..@group.receivers.size { Job.take_step(step: :add(at)) returned _ }
     }
   }
 
   // No old token is withdrawn until every caller has confirmed a reload with the new one.
-  claim before Job.take_step(_, step) {
+  claim before Job.take_step(_, step, _) {
     if step is :withdraw(_) {
       every at in 0..@group.callers.size { Job.take_step(step: :switch(at)) returned _ }
     }
   }
 
   // Each step goes by the map and the links as they are when it begins.
-  claim before Job.take_step(job, _) {
+  claim before Job.take_step(job, _, _) {
     last Job.refreshed(first) returned fresh
       and identical(first, self)
       and identical(job, fresh)
@@ -219,9 +220,9 @@ fn Job.take_all_steps(self) {
       }
   }
 
-  for receiver in 0..@group.receivers.size { @refreshed().take_step(:add(receiver)) }
-  for caller in 0..@group.callers.size { @refreshed().take_step(:switch(caller)) }
-  for receiver in 0..@group.receivers.size { @refreshed().take_step(:withdraw(receiver)) }
+  for receiver in 0..@group.receivers.size { @refreshed().take_step(:add(receiver), journal) }
+  for caller in 0..@group.callers.size { @refreshed().take_step(:switch(caller), journal) }
+  for receiver in 0..@group.receivers.size { @refreshed().take_step(:withdraw(receiver), journal) }
 }
 
 // The same job, with the map read and its links followed again. A deployment may have moved them
@@ -244,7 +245,7 @@ fn Job.refreshed(self) -> Job {
   Job { map, group, rotation: @rotation, timeout: @timeout }
 }
 
-fn Job.take_step(self, step: Step) {
+fn Job.take_step(self, step: Step, journal: Journal) {
   // What's saved locks nobody out, going by what the files held just before.
   claim before SettingsFile.save(file, tokens) {
     last survey.inspect(_, _) returned seen
@@ -287,7 +288,7 @@ fn Job.take_step(self, step: Step) {
   file = found.file_for(step)
   was_saved = file.save(next.tokens_for(step))
   reload.confirm(file.service, @map.folder, @timeout) catch failure {
-    fail Problem { message: failure.message }
+    fail failed_check.explain(failure, @map, found, @rotation, journal)
   }
 
   report.progress(@group.name, "{file.service.label}: {describe(step, was_saved)}, and reloaded")

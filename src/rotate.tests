@@ -1,6 +1,8 @@
 import server/scenarios { CommandResult, read_file, remove_file, run_command, write_file }
 import ./helpers { entry, map_of }
-import ./machine { everyone_is_accepted, expect_rotated, first_files, text_of, with_services }
+import ./machine {
+  everyone_is_accepted, expect_rotated, first_files, shown_output, text_of, with_services,
+}
 
 with scenarios
 
@@ -33,7 +35,8 @@ test "no caller is switched until every receiver has reloaded" {
     for _ in 0..2 {
       result = run_command(rotate_billing)
       expect result.exit_code == 1
-      expect result.stderr == "retoken: billing: db: its reload check exited with 7\n"
+      expect result.stderr
+        == "retoken: billing: db: its reload check exited with 7\n{shown_output("db")}"
       expect text_of("cron") == "old-secret\n" and everyone_is_accepted()
     }
   })
@@ -71,7 +74,7 @@ test "a reload check that hangs is stopped at the time limit" {
   with_services(() => {
     write_file("web.stuck", "")
     expect run_command("{rotate_billing} --timeout 5s").stderr
-      == "retoken: billing: web (TOKEN): its reload check timed out\n"
+      == "retoken: billing: web (TOKEN): its reload check timed out\n{shown_output("web")}"
     expect everyone_is_accepted()
   })
 }

@@ -61,6 +61,25 @@ pub fn read(service: Service) -> SettingsFile {
   }
 }
 
+// What may be a token in the service's file, even one that `read` refuses.
+pub fn read_possible_tokens(service: Service) -> List<Token> {
+  claim never uses files except [files.read]
+
+  path = service.place.path()
+  {
+    if io.stat(path)?.kind is not some(:file) { return [] }
+    syntax.possible_tokens(io.read(path), service.place.key)
+  } catch e {
+    if e.reason is :missing | :not_folder | :invalid { return [] }
+    fail problem(service, "{e.reason}")
+  }
+}
+
+// The same for any key, in this file as it was when it was read.
+pub fn SettingsFile.possible_tokens(self, key: Text?) -> List<Token> {
+  syntax.possible_tokens(@contents(), key)
+}
+
 // The token in a caller's file.
 pub fn SettingsFile.presented(self) -> Token {
   claim succeeds == (@tokens.size == 1)

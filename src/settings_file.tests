@@ -41,6 +41,7 @@ test "a save keeps the file's owner, or else is refused" {
   if user == colleague {
     expect read(api()).save(tokens("a b")) fails Problem {
       message: "api: it belongs to another user, and only root can keep it theirs",
+      details: [],
     }
   } else {
     expect read(api()).save(tokens("a b"))
@@ -49,4 +50,10 @@ test "a save keeps the file's owner, or else is refused" {
   expect io.read_text("api") == if user == colleague { "K=a\n" } else { "K=a,b\n" }
   metadata = file_details.metadata("api", false) else panic("api is missing")
   expect (metadata.user, metadata.group, metadata.mode) == (owner, 50, 0o660)
+}
+
+test "a file that this user may not read isn't taken to have no tokens" {
+  io.save_private("api", "K=a\n")
+  file_details.chmod("api", 0o200)
+  expect read_possible_tokens(api()) fails Problem { message: "api: access is denied", details: [] }
 }

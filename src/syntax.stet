@@ -27,6 +27,18 @@ pub fn read(contents: [u8], key: Text?) -> List<Token> {
   tokens
 }
 
+// The tokens that `read` finds. If it fails, then every word that may be a token, or a part of one.
+pub fn possible_tokens(contents: [u8], key: Text?) -> List<Token> {
+  read(contents, key) catch _ {
+    lines = contents.split('\n').filter(line => not is_blank_or_comment(line))
+    lines.flat_map(line => line.split_in(separators).filter_map(word => Token.parse(word)))
+  }
+}
+
+const separators = ascii_set_where(byte => {
+  Token.parse([byte]) is none or operators.has(byte) or byte == ':'
+})
+
 // Returns the contents with these tokens in place of those that `read` finds.
 pub fn write(contents: [u8], key: Text?, tokens: [Token]) -> List<u8> {
   claim if succeeds { read(result, key) == tokens }

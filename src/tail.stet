@@ -62,9 +62,10 @@ fn Tail.end_line(edit self) {
 }
 
 // The lines as a report shows them.
-pub fn Tail.show(take self, tokens: [Token]) -> List<Text> {
-  @end_line()
-  @lines.map(line => "  | {printable(token.hide(line, tokens))}")
+pub fn Tail.show(self, tokens: [Token]) -> List<Text> {
+  var ended = copy self
+  ended.end_line()
+  ended.lines.map(line => "  | {printable(token.hide(line, tokens))}")
 }
 
 fn printable(line: [u8]) -> Text {

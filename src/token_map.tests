@@ -99,6 +99,7 @@ test "a map is refused just if every user may write its real file" {
     if mode % 8 is 2 | 3 | 6 | 7 {
       expect load("link") fails Problem {
         message: "link: every user may write /here/etc/map.json (try chmod o-w)",
+        details: [],
       }
     } else {
       expect load("link").groups.size == 1

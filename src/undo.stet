@@ -1,5 +1,6 @@
 // The undo command.
 import io
+import ./failed_check
 import ./journal { Journal }
 import ./phases
 import ./problem { Problem }
@@ -33,7 +34,7 @@ pub fn run(map: TokenMap, group: Group, timeout: Duration) {
   }
 
   // Nothing is saved, run or printed until then.
-  claim before Job.take_all_steps(job) {
+  claim before Job.take_all_steps(job, _) {
     last Journal.record(_, _, recorded) returned _
       and last reversal.plan(_, _, _) returned planned
       and recorded == planned.rotation
@@ -54,7 +55,7 @@ pub fn run(map: TokenMap, group: Group, timeout: Duration) {
   // The entry stays until every step is taken, and the files show that the new token is gone.
   claim before Journal.forget(_, name) {
     name == group.name
-      and last Job.take_all_steps(job) returned _
+      and last Job.take_all_steps(job, _) returned _
       and last survey.inspect(_, _) returned seen
       and reversal.is_undone(job.reversal.rotation, seen.holdings)
   }
@@ -72,7 +73,7 @@ pub fn run(map: TokenMap, group: Group, timeout: Duration) {
   opened.record(group.name, planned.rotation)
   if rotation.is_undoing { report.progress(group.name, "resuming the undo") }
   started = Job { map, group, reversal: planned, timeout }
-  started.take_all_steps()
+  started.take_all_steps(opened)
 
   ended = started.refreshed()
   if not reversal.is_undone(rotation, survey.inspect(ended.map, ended.group).holdings) {
@@ -83,23 +84,23 @@ pub fn run(map: TokenMap, group: Group, timeout: Duration) {
   report.progress(group.name, "undone")
 }
 
-fn Job.take_all_steps(self) {
+fn Job.take_all_steps(self, opened: Journal) {
   // If a caller may be switched back, then every receiver has confirmed a reload.
-  claim before Job.take_step(job, step) {
+  claim before Job.take_step(job, step, _) {
     if step is :switch_back(_) and job.reversal.confirms_receivers {
       every at in 0..@group.receivers.size { Job.take_step(step: :confirm(at)) returned _ }
     }
   }
 
   // The new token isn't withdrawn until every caller has confirmed a reload with an old one.
-  claim before Job.take_step(_, step) {
+  claim before Job.take_step(_, step, _) {
     if step is :withdraw(_) {
       every at in 0..@group.callers.size { Job.take_step(step: :switch_back(at)) returned _ }
     }
   }
 
   // Each step goes by the map and the links as they are when it begins.
-  claim before Job.take_step(job, _) {
+  claim before Job.take_step(job, _, _) {
     last Job.refreshed(first) returned fresh
       and identical(first, self)
       and identical(job, fresh)
@@ -112,11 +113,11 @@ fn Job.take_all_steps(self) {
   }
 
   if @reversal.confirms_receivers {
-    for receiver in 0..@group.receivers.size { @refreshed().take_step(:confirm(receiver)) }
+    for receiver in 0..@group.receivers.size { @refreshed().take_step(:confirm(receiver), opened) }
   }
 
-  for caller in 0..@group.callers.size { @refreshed().take_step(:switch_back(caller)) }
-  for receiver in 0..@group.receivers.size { @refreshed().take_step(:withdraw(receiver)) }
+  for caller in 0..@group.callers.size { @refreshed().take_step(:switch_back(caller), opened) }
+  for receiver in 0..@group.receivers.size { @refreshed().take_step(:withdraw(receiver), opened) }
 }
 
 // The same job, with the map read and its links followed again.
@@ -136,7 +137,7 @@ fn Job.refreshed(self) -> Job {
   Job { map, group, reversal: @reversal, timeout: @timeout }
 }
 
-fn Job.take_step(self, step: Step) {
+fn Job.take_step(self, step: Step, opened: Journal) {
   // What's saved locks nobody out, going by what the files held just before.
   claim before SettingsFile.save(file, tokens) {
     last survey.inspect(_, _) returned seen
@@ -194,7 +195,7 @@ fn Job.take_step(self, step: Step) {
   // A save that changes nothing still syncs the file, which the next steps rely on.
   was_saved = file.save(reversal.tokens_for(step, next), margins)
   reload.confirm(file.service, @map.folder, @timeout) catch failure {
-    fail Problem { message: failure.message }
+    fail failed_check.explain(failure, @map, found, @reversal.rotation, opened)
   }
 
   report.progress(@group.name, "{file.service.label}: {describe(step, was_saved)}, and reloaded")

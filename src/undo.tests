@@ -1,6 +1,6 @@
 import server/scenarios { CommandResult, read_file, remove_file, run_command, write_file }
 import ./helpers { entry, map_of }
-import ./machine { expect_undone, stop_at, text_of, whole_disk, with_services }
+import ./machine { expect_undone, shown_output, stop_at, text_of, whole_disk, with_services }
 
 with scenarios
 
@@ -67,7 +67,7 @@ test "an undo's reload check is stopped at the time limit" {
     stop_at("cron", rotate_billing)
     write_file("web.stuck", "")
     expect run_command("{undo_billing} --timeout 5s").stderr
-      == "retoken: billing: web (TOKEN): its reload check timed out\n"
+      == "retoken: billing: web (TOKEN): its reload check timed out\n{shown_output("web")}"
   })
 }
 

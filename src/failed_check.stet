@@ -1,0 +1,51 @@
+// Says why a reload check failed. A check may print any of the settings, so every token that the
+// map or the journal leads to is hidden, and not only the one that's being rotated.
+import ./journal { Journal }
+import ./phases { Rotation }
+import ./problem { Problem }
+import ./reload { Failure }
+import ./settings_file
+import ./survey { Survey }
+import ./token { Token }
+import ./token_map { Service, TokenMap }
+
+// `found` is what the files held before the check, which may have changed them since.
+pub fn explain(
+  failure: Failure,
+  map: TokenMap,
+  found: Survey,
+  rotation: Rotation,
+  opened: Journal,
+) -> Problem {
+  if failure.output.is_empty() { return Problem { message: failure.message } }
+  others = other_tokens(map, found, opened) catch problem {
+    reason = "  (its output may have tokens that can't be hidden: {problem.message})"
+    return Problem { message: failure.message, details: [reason] }
+  }
+
+  tokens = rotation.old_tokens + [rotation.new_token] + others
+  Problem { message: failure.message, details: failure.output.show(tokens) }
+}
+
+fn other_tokens(map: TokenMap, found: Survey, opened: Journal) -> List<Token> {
+  var tokens = List<Token>()
+  for name in opened.names() {
+    if opened.unfinished(name) is some(other) { tokens += other.old_tokens + [other.new_token] }
+  }
+
+  for receiver in found.holdings.receivers { tokens += receiver.needed_by_others }
+
+  // The check may also have moved a link, or changed the map.
+  latest = token_map.load(map.source) catch _ { map }
+  before = Map.of(found.callers + found.receivers, file => (file.service.place.file, file))
+  for place, service in Map.of(services(map) + services(latest), each => (each.place, each)) {
+    if before.get(place.file) is some(file) { tokens += file.possible_tokens(place.key) }
+    tokens += settings_file.read_possible_tokens(service)
+  }
+
+  tokens
+}
+
+fn services(map: TokenMap) -> List<Service> {
+  map.groups.flat_map(group => group.callers + group.receivers)
+}
