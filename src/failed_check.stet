@@ -6,6 +6,7 @@ import ./problem { Problem }
 import ./reload { Failure }
 import ./settings_file
 import ./survey { Survey }
+import ./tail { Tail }
 import ./token { Token }
 import ./token_map { Service, TokenMap }
 
@@ -17,6 +18,15 @@ pub fn explain(
   rotation: Rotation,
   opened: Journal,
 ) -> Problem {
+  // The rotation's tokens are always among those to hide, and nothing is shown if the search for
+  // the others failed.
+  claim before Tail.show(_, hidden) {
+    hidden.has(rotation.new_token)
+      and (every token in rotation.old_tokens { hidden.has(token) })
+      and last other_tokens(_, _, _) returned rest
+      and every token in rest { hidden.has(token) }
+  }
+
   if failure.output.is_empty() { return Problem { message: failure.message } }
   others = other_tokens(map, found, opened) catch problem {
     reason = "  (its output may have tokens that can't be hidden: {problem.message})"

@@ -5,12 +5,14 @@ import cli
 import exec
 import io
 import sockets
+import ./failed_check
 import ./journal
 import ./reload
 import ./report
 import ./rotate
 import ./settings_file
 import ./status
+import ./tail
 import ./token_map { TokenMap }
 import ./undo
 
@@ -25,6 +27,9 @@ claim never uses undo.Job.take_all_steps except [undo.run]
 claim never uses journal.Journal.record except [rotate.run, undo.run]
 claim never uses journal.Journal.forget except [rotate.run, undo.run]
 claim never uses programs except [reload.confirm]
+
+// Nor can a check's output be shown by code that hasn't looked for the tokens to hide.
+claim never uses tail.Tail.show except [failed_check.explain]
 
 // Only the settings files and the journal are written, and no backup or log. A reload check may
 // write what it likes.

@@ -18,7 +18,7 @@ const most_unread_bytes = 16 << 20
 // Returns only if the check exits with 0, which is how a service confirms that it has reloaded.
 pub fn confirm(service: Service, folder: Path, timeout: Duration) {
   // Nothing else decides that, such as what it printed.
-  claim succeeds == (run_check returned :exited(0))
+  claim succeeds == (run_check returned none)
 
   claim before run_check(checked, in_folder, limit, _) {
     checked == service and in_folder == folder and limit == timeout
@@ -34,7 +34,7 @@ pub fn confirm(service: Service, folder: Path, timeout: Duration) {
   }
 
   var output = Tail.new()
-  status = tasks.cancel_when_with(
+  bad_ending = tasks.cancel_when_with(
     edit output,
     () => run_check(service, folder, timeout, writer),
     lent => read_until_canceled(reader, edit lent),
@@ -48,13 +48,20 @@ pub fn confirm(service: Service, folder: Path, timeout: Duration) {
     })
   }
 
-  // A check that's stopped because we are hasn't failed, so its output explains nothing.
-  if status is :canceled { fail failure(service, status, Tail.new()) }
-  if status is not :exited(0) { fail failure(service, status, output) }
+  status = bad_ending else return
+
+  // If we were told to stop, the check's output explains nothing.
+  fail failure(service, status, if status is :canceled { Tail.new() } else { output })
 }
 
-fn run_check(service: Service, folder: Path, timeout: Duration, pipe: net.Conn) -> exec.ExitStatus {
-  claim (result is :exited(0))
+// Returns how the check ended, or none if it confirmed.
+fn run_check(
+  service: Service,
+  folder: Path,
+  timeout: Duration,
+  pipe: net.Conn,
+) -> exec.ExitStatus? {
+  claim (result is none)
     == any exec.run(_, _, _, _, _, _) returned ended { ended.status is :exited(0) }
 
   // What's run is the service's whole command, in the given folder. If no program could be given
@@ -84,7 +91,7 @@ fn run_check(service: Service, folder: Path, timeout: Duration, pipe: net.Conn) 
 
   command = exec.any_program(service.reload[0], service.reload[1..])
   ended = exec.run(command, options, timeout) catch e { return e.result.status }
-  ended.status
+  if ended.status is :exited(0) { none } else { ended.status }
 }
 
 fn read_until_canceled(reader: net.Conn, edit output: Tail) {

@@ -35,6 +35,17 @@ const shortest_part = 8
 // The line with a `#`, which no token has, for each byte of these tokens. They may overlap, and the
 // line may end partway through one.
 pub fn hide(line: [u8], tokens: [Token]) -> List<u8> {
+  claim result.size == line.size and every at, byte in result { byte == line[at] or byte == '#' }
+
+  // No byte is left of any of these tokens.
+  claim every token in tokens {
+    every at in 0..line.size {
+      if line[at..].first_items(token.text.size) == token.text.bytes {
+        every each in at..at + token.text.size { result[each] == '#' }
+      }
+    }
+  }
+
   var hidden: List<u8> = copy line
   for token in tokens {
     secret = token.text.bytes
