@@ -51,3 +51,85 @@ Each of these was seen. All but the first are gaps that README.md or NOTES.md na
 - A list of 100,000 tokens took 0.4 s with a failed check. With 100 services that all accept each other's tokens, a rotation took 20 s and `status` 5 s.
 
 Everything ran as root. No real power cut was tried.
+
+## 2027-01-07, a second review, of ed697a0
+Three bugs. The code hasn't changed since the review above, so its bug and gaps are still open. This one looked at failing system calls, a root with fewer rights, maps with many tokens, and earlier versions. The cases start from README.md's example, with checks that succeed unless another is given.
+
+### Bug 1: a save can take a file from its owner, and say nothing
+**Input.** Root runs it without the right to give files away, as in a container or a systemd unit that drops CAP_CHOWN:
+
+    chown 1234:1234 web.env    # Its mode is 600.
+    setpriv --bounding-set=-chown retoken rotate map.json billing
+
+**Right answer.** It stops at web.env with 1, and leaves that file alone. Rule 6 in NOTES.md keeps a file's owner, and README.md says that every save checks "that its owner can be kept".
+
+**What it did.** It printed `billing: rotated`, exited with 0 and left standard error empty. web.env then belonged to 0:0 with mode 600, so its service's user could no longer read it. The old token was withdrawn, and `status` said "every caller is accepted". If web's check fails, the owner is lost just the same, and `undo` by a full root says "undone" without giving it back.
+
+A full root gets the same result if the change of owner fails, as it would for a user over quota (EDQUOT, injected with strace). With mode 640, the save is rightly refused for 1234:5678, but not for 1234:0.
+
+The mode can be lost too. With `-fowner` in place of `-chown`, 640 became 600 and it exited with 0, after a warning that names no file. And every save silently drops the set-user-ID, set-group-ID and sticky bits, so 2640 became 640.
+
+### Bug 2: `status` takes minutes when many tokens share a list
+**Input.** Each client has a token of its own, and the same three receivers list them all:
+
+```python
+import json, os, secrets
+os.umask(0o77)
+tokens = [secrets.token_hex(32) for _ in range(1000)]
+open("c.env", "w").write("".join(f"C{i}_TOKEN={t}\n" for i, t in enumerate(tokens)))
+for r in range(3): open(f"r{r}.env", "w").write("ACCEPTED=" + ",".join(tokens) + "\n")
+service = lambda file, key: {"file": file, "key": key, "reload": ["true"]}
+json.dump({"tokens": {f"t{i}": {
+  "callers": [service("c.env", f"C{i}_TOKEN")],
+  "receivers": [service(f"r{r}.env", "ACCEPTED") for r in range(3)],
+} for i in range(1000)}}, open("map.json", "w"))
+```
+
+**Right answer.** `retoken status map.json` answers in seconds. Those are four settings files, of 265 KB in all. README.md warns that shared lists slow a rotation, but gives no cost for `status`.
+
+**What it did.** It took 9.5 minutes, with the release build.
+
+| The callers' tokens are in | Tokens | `status` | `rotate` of one token |
+|-|-|-|-|
+| one file | 200 | 4 s | 0.3 s |
+| one file | 400 | 29 s | 0.9 s |
+| one file | 1,000 | 570 s | 6 s |
+| a file each | 500 | 4 s | 0.3 s |
+| a file each | 1,000 | 20 s | 0.5 s |
+| a file each | 3,000 | 274 s | 1.5 s |
+
+The two longest ran beside other tests. A few lines of Python check the last row's files in 0.4 s. While a slow `status` runs, `rotate` exits with 1 and "another retoken is using this map", so a scheduled `status` can hold off an urgent rotation.
+
+### Bug 3: a report shows a base64 token that has lost its padding
+This is close to the first review's bug, but it needs no rare coincidence, and the token arrives in one piece.
+
+**Input.** The old token is `ZD9PnLUl8kzZKtn60HJO6QRXwDiNffiHc5j4MVgEQeo=`. Any 32 bytes in base64 end with `=`. Api's check reads its list in a common way, which drops that and all after it:
+
+    for t in $(cut -d= -f2 api.env | tr , ' '); do echo "token $t was refused"; done; exit 1
+
+**Right answer.** The token is hidden. SPEC.md says that tokens never appear in reports. README.md excepts one that's "encoded or split up", but the padding holds none of the secret.
+
+**What it did.** It showed the token that web still held and api still accepted:
+
+      | token ############ was refused
+      | token ZD9PnLUl8kzZKtn60HJO6QRXwDiNffiHc5j4MVgEQeo was refused
+
+### For the owner to decide
+Each of these was seen, and none is in the list above.
+
+1. **An undo can lock out a running caller after the files are restored from a backup.** A rotation stopped in phase 3, when api had loaded its list without the old token. Both files were then restored. `undo` skipped its first phase, as its rules say, and so reloaded web with the old token while api still ran with only the new one. Web's check tried its token and failed, so no `undo` ever reached api. Should the first phase run if a rotation may have begun to withdraw?
+2. **A timeout kills a service that the check has just restarted,** even one that's detached by `setsid`, with its output redirected. So does a check's death by a signal. NOTES.md says so, but README.md and the error don't, and a receiver is left down for all its callers.
+3. **A journal that can't be reached looks empty.** With `"journal": "state/j"` and a stopped rotation, the folder that the link `state` leads to was moved away, as if a disk were missing. `status` exited with 0, and `undo` said that there was nothing to undo. Only `rotate` reported it.
+4. **A read-only settings file stops a rotation halfway.** Without root's right to override modes, a web.env of mode 400 gave "access is denied" after api had been changed, though the running user owned the file and its folder. Secrets often have that mode, and README.md doesn't mention it.
+5. **If `retoken` is suspended past `--timeout`, a check's verdict depends on how much it prints,** against rule 16. A check of 0.4 s confirmed with one line, and "timed out" with `seq 100000`. That errs on the safe side.
+6. **A check doesn't get the variables whose names begin with `STET_`,** so neither does a service that it restarts. Nothing says so.
+7. **A failed check counted as confirmed under one injected fault.** With EIO on one `read` of `retoken`'s, a check that exited with 1 was reported as reloaded, and the old token was withdrawn. The toolchain's helper process exits with 0 and sends the check's status over a socket, so this looks like a fault of the toolchain. No real cause for it was found, and killing that helper rightly fails the check.
+
+### Tried, and found right
+- 1,405 runs of `rotate` and `undo` with EIO injected into one real system call, and 600 under a timed SIGINT, SIGTERM or SIGHUP, each with a restart if it stopped. The files and the services' loaded copies were checked for lockouts, and the reports for tokens. Only bug 1 and gap 7 came of it, and lost extended attributes when their own calls failed.
+- Rotations left by real builds of 55bca9e and eab6694 were finished, and undone byte for byte. Those builds call this one's entry damaged, as README.md says.
+- A check that stops and restarts the service which an earlier check left, and one that signals its own group. A check's limits and signal settings are the operator's, and it gets no input or stray descriptor.
+- A link, a hard link, a folder, a pipe and another user's open file, each planted under a save's temporary name. None was written through. Files that only resemble temporaries were kept.
+- One list reached by two links through a folder whose name isn't UTF-8, files in /dev/shm, a umask of 777, a full standard output, odd names and time limits, and 14 wrong or odd maps.
+
+Everything ran as root, in some cases with one capability dropped. No other user and no real power cut were tried.
