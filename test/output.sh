@@ -102,3 +102,47 @@ expect_report 1 "$added" "$web was killed by signal 9
 make_checks "head -c 300000000 /dev/zero | tr '\0' x; exit 1"
 expect_report 1 "$added" "$web exited with 1
   | $(repeat x 200)..." rotate
+
+# Nor is a piece of one, however the check has cut it up.
+make_checks "$(cat <<'END'
+. ./web.env
+printf 'token %.63s is too long\n' "$BILLING_TOKEN"
+echo "$BILLING_TOKEN" | fold -w 40
+printf 'using %.30s' "$BILLING_TOKEN"
+echo 'reload failed' >&2
+echo "$BILLING_TOKEN" | cut -c 31-
+echo 'was qZ7kX9w..., or ...7kX9wV4j, and not (y5Bq8Jz2)'
+printf '%197s%.20s!\n' '' "$BILLING_TOKEN" | tr ' ' _
+exit 1
+END
+)"
+expect_report 1 "$added" "$web exited with 1
+  | token $(repeat '#' 63) is too long
+  | $(repeat '#' 40)
+  | $(repeat '#' 24)
+  | using $(repeat '#' 30)reload failed
+  | $(repeat '#' 34)
+  | was qZ7kX9w..., or ...########, and not (########)
+  | $(repeat _ 197)###..." rotate
+
+# Nor one that has lost its padding.
+make_checks true 'for t in $(cut -d= -f2 api.env | tr , " "); do echo "token $t was refused"; done
+exit 1'
+sed -i 's/qZ7kX9wV4j/ZD9PnLUl8kzZKtn60HJO6QRXwDiNffiHc5j4MVgEQeo=/' web.env api.env
+expect_report 1 '' "$api exited with 1
+  | token ########## was refused
+  | token $(repeat '#' 43) was refused" rotate
+
+# Nor one that `curl -v -u` has put in base64.
+make_checks "$(cat <<'END'
+. ./web.env
+printf '> Authorization: Basic %s\r\n' "$(printf 'web:%s' "$BILLING_TOKEN" | base64 | tr -d '\n')"
+echo '* h2 [authorization: BASIC [REDACTED]]'
+echo '< WWW-Authenticate: Basic realm="api"'
+exit 1
+END
+)"
+expect_report 1 "$added" "$web exited with 1
+  | > Authorization: Basic $(repeat '#' 92)
+  | * h2 [authorization: BASIC $(repeat '#' 21)
+  | < WWW-Authenticate: Basic realm=\"api\"" rotate
