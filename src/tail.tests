@@ -83,3 +83,73 @@ test "any output, in any pieces, is shown as the model says" (
 
   expect shown(output, piece_size) == slow_model(output)
 }
+
+const known = "9f86d081884c7d659a2f ZD9PnLUl8kzZKtn6eo= aaaaaaaaab Authorization 12345678 Basic c7"
+
+type Offset = Int where 0 <= it <= 20
+
+type Scrap =
+  | of_secret(which: u8, from: Offset, size: Offset)
+  | header(upper_case: u32)
+  | word
+  | wide
+  | ending
+  | padding(Offset)
+
+fn Scrap.text(self) -> Text {
+  match self {
+    :of_secret(which, from, size) => {
+      words = known.words().list()
+      secret = words[Int(which) % words.size]
+      "{secret[from % secret.size..].first_bytes(size)}"
+    }
+    :header(upper_case) => {
+      var header: List<u8> = copy "authorization: basic ".bytes
+      for at in 0..header.size {
+        if header[at].is_letter() and ((upper_case >> at) & 1) == 1 { header[at] -= 32 }
+      }
+
+      header.utf8_lossy()
+    }
+    :word => "no good"
+    :wide => "é😀"
+    :ending => "\n"
+    :padding(tens) => "_".repeat(10 * tens)
+  }
+}
+
+// The ticket's rules for what's hidden, asked of each character of a line in turn.
+fn slow_hiding(line: Str) -> Text {
+  chars = line.char_list().map(char => "{char}")
+  var hidden = ""
+  for at, char in chars {
+    var is_secret = chars[..at].join("").lower_ascii().contains("authorization: basic ")
+    for from in max(at - 7, 0)..=at {
+      for end in at + 1..=min(from + 8, chars.size) {
+        run = chars[from..end].join("")
+        if known.words().any(word => word == run or (end - from == 8 and word.contains(run))) {
+          is_secret = true
+        }
+      }
+    }
+
+    hidden.add(if is_secret { "#" } else { char })
+  }
+
+  hidden
+}
+
+test "however a check cuts up its secrets, they're hidden and nothing else is" (
+  scraps: List<Scrap>,
+  piece_size: PieceSize,
+) {
+  output = scraps.map(scrap => scrap.text()).join("")
+  report = shown(output, piece_size, known)
+  for secret in known.words() {
+    for from in 0..=secret.size - 8 {
+      expect not report.join("\n").contains(secret[from..from + 8])
+    }
+  }
+
+  expect report == slow_model(output.lines().map(line => slow_hiding(line.trim_end())).join("\n"))
+}

@@ -37,11 +37,14 @@ const shortest_part = 8
 pub fn hide(line: [u8], tokens: [Token]) -> List<u8> {
   claim result.size == line.size and every at, byte in result { byte == line[at] or byte == '#' }
 
-  // No byte is left of any of these tokens.
+  // No byte is left of 8 in a row from any of these tokens, or of a shorter token that's whole.
   claim every token in tokens {
-    every at in 0..line.size {
-      if line[at..].first_items(token.text.size) == token.text.bytes {
-        every each in at..at + token.text.size { result[each] == '#' }
+    size = min(token.text.size, 8)
+    every from in 0..=token.text.size - size {
+      every at in 0..=line.size - size {
+        if line[at..at + size] == token.text.bytes[from..from + size] {
+          every each in at..at + size { result[each] == '#' }
+        }
       }
     }
   }
