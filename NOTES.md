@@ -1,14 +1,14 @@
 # Notes
 
 ## Open questions
-- Is it enough to hide the map's own tokens in a failed check's output? The ticket shows that output as it is, but rule 5 outranks it, so they're hidden. Any other secret that a check prints, such as a password or another map's token, can't be recognized and is shown.
+None.
 
 ## Rules that must always hold
 1. Wherever a rotation or an undo stops, even at a kill or a power cut, each caller's file holds a token that all its receivers list.
 2. No caller is switched until every receiver has confirmed a reload with the new token.
 3. An old token stays until every caller has confirmed its reload.
 4. A restart goes by what the files hold, and finishes the same rotation or undo. A rotation is only called done when no receiver lists an old token, and an undo when no file has the new one.
-5. Tokens never appear in reports, even if a reload check prints them, or in temporary files that others can read. Others are users who are neither a settings file's owner nor in its group or ACL.
+5. Tokens never appear in reports, or in temporary files that others can read. A failed check's report never shows 8 characters in a row that the check printed from one of the map's or the journal's tokens. Others are users who are neither a settings file's owner nor in its group or ACL.
 6. The rest of a settings file is left alone: its other settings, other callers' tokens, comments, owner and permissions, including its ACL.
 7. A list gains no token but the new one.
 8. A restart that finds a caller on an unknown token changes no file and runs no check.
@@ -45,7 +45,6 @@
 - A token's name has only letters, digits, `-` and `_`.
 - One rotation or undo runs at a time for each journal. Another command waits 2 seconds for it, and then exits with 1.
 - A reload check has no time limit without `--timeout`. One that's cut short is killed with all that it started, and one that exits may leave a service running.
-- Each character of a token in a failed check's output becomes `#`, before the line is cut. So does a token's start, of 8 characters or more, at the end of a line, since a kill may have cut it short.
 - The tokens that are hidden are those in the journal, those in the step's files before the check, and those in all the map's files after it. If a setting can't be parsed, every word outside its file's comment lines is hidden. A missing file has none.
 - If one of those files can't be read, or an entry in the journal is damaged, a line that says so takes the output's place.
 - No output is shown for a check that's stopped because `retoken` got a signal.

@@ -65,11 +65,24 @@ fn Tail.end_line(edit self) {
 pub fn Tail.show(self, tokens: [Token]) -> List<Text> {
   var ended = copy self
   ended.end_line()
-  ended.lines.map(line => "  | {printable(token.hide(line, tokens))}")
+  if ended.lines.is_empty() { return [] }
+
+  // The lines are searched together, since there may be very many tokens.
+  text = ended.lines.map(line => hide_credentials(line.utf8_lossy().replace("\t", " "))).join("\n")
+  token.hide(text, tokens).split('\n').map(line => "  | {printable(line)}")
+}
+
+// What follows this is in base64, so a token in it can't be recognized.
+const basic_header = "authorization: basic "
+
+fn hide_credentials(line: Str) -> Text {
+  start = line.lower_ascii().find_bytes(basic_header) else return line
+  end = start + basic_header.size
+  line[..end] + "#".repeat(line[end..].char_count())
 }
 
 fn printable(line: [u8]) -> Text {
-  text = printf.replace_control_chars(line.utf8_lossy().replace("\t", " "))
+  text = printf.replace_control_chars(line.utf8_lossy())
   if text.char_count() <= most_chars { return text }
   var cut = ""
   for char in text.char_list()[..most_chars] { cut.push_char(char) }

@@ -30,6 +30,12 @@ test "a tab becomes a space, and other control characters and bad bytes are repl
   expect shown(bad) == ["  | �a ���b�"]
 }
 
+test "what follows a Basic header is hidden to the end of its line, a # for each character" {
+  header = each("Authorization: Basic ", "> Proxy-AUTHORIZATION: basic ")
+  expect shown("{header}d2Vi é \r\nnext") == ["  | {header}######", "  | next"]
+  expect shown("{header}{"😀".repeat(300)}") == ["  | {header}{"#".repeat(200 - header.size)}..."]
+}
+
 test "no part of a token shows, wherever the cut or a piece's end falls" {
   secret = "0123456789".repeat(each(1, 300))
   before = each(190, 199)

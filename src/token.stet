@@ -29,39 +29,80 @@ pub fn Token.generate() -> Token {
 
 pub fn Token.expose(self) -> Str { @text }
 
-// Less of a token's start than this may well be an ordinary word.
-const shortest_part = 8
+// Less of a token than this may well be an ordinary word.
+const longest_piece = 8
 
-// The line with a `#`, which no token has, for each byte of these tokens. They may overlap, and the
-// line may end partway through one.
-pub fn hide(line: [u8], tokens: [Token]) -> List<u8> {
-  claim result.size == line.size and every at, byte in result { byte == line[at] or byte == '#' }
+// The text with a `#`, which no token has, for each byte that's in a piece of one of these tokens.
+// A piece is any 8 bytes in a row, or all of a shorter token. Pieces may overlap.
+pub fn hide(text: [u8], tokens: [Token]) -> List<u8> {
+  claim result.size == text.size and every at, byte in result { byte == text[at] or byte == '#' }
 
   // No byte is left of 8 in a row from any of these tokens, or of a shorter token that's whole.
   claim every token in tokens {
     size = min(token.text.size, 8)
     every from in 0..=token.text.size - size {
-      every at in 0..=line.size - size {
-        if line[at..at + size] == token.text.bytes[from..from + size] {
+      every at in 0..=text.size - size {
+        if text[at..at + size] == token.text.bytes[from..from + size] {
           every each in at..at + size { result[each] == '#' }
         }
       }
     }
   }
 
-  var hidden: List<u8> = copy line
-  for token in tokens {
-    secret = token.text.bytes
-    if not line.contains(secret.first_items(shortest_part)) { continue }
-    for at in 0..line.size {
-      part = line[at..].first_items(secret.size)
-      if part == secret or (part.size >= shortest_part and secret.starts_with(part)) {
-        for each in at..at + part.size { hidden[each] = '#' }
-      }
+  pieces = pieces_among(short_runs(text), tokens)
+  List.filled_by(text.size, at => if is_in_a_piece(text, at, pieces) { '#' } else { text[at] })
+}
+
+fn is_in_a_piece(text: [u8], at: Int, pieces: Set<List<u8>>) -> Bool {
+  claim every size in 1..=longest_piece {
+    every from in 0..=text.size - size {
+      if from <= at < from + size and pieces.has(text[from..from + size]) { result }
     }
   }
 
-  hidden
+  for size in 1..longest_piece + 1 {
+    for from in max(at - size + 1, 0)..min(at, text.size - size) + 1 {
+      if pieces.has(text[from..from + size]) { return true }
+    }
+  }
+
+  false
+}
+
+// Every run of the text's bytes that's short enough to be a piece.
+fn short_runs(text: [u8]) -> Set<List<u8>> {
+  claim every size in 1..=longest_piece {
+    every at in 0..=text.size - size { result.has(text[at..at + size]) }
+  }
+
+  var runs = Set<List<u8>>()
+  for size in 1..longest_piece + 1 {
+    for at in 0..text.size - size + 1 { runs.add(text[at..at + size]) }
+  }
+
+  runs
+}
+
+// There may be far more tokens than runs, so their other pieces aren't kept.
+fn pieces_among(runs: Set<List<u8>>, tokens: [Token]) -> Set<List<u8>> {
+  claim every token in tokens {
+    size = min(token.text.size, longest_piece)
+    every from in 0..=token.text.size - size {
+      piece = token.text.bytes[from..from + size]
+      if runs.has(piece) { result.has(piece) }
+    }
+  }
+
+  var pieces = Set<List<u8>>()
+  for token in tokens {
+    size = min(token.text.size, longest_piece)
+    for from in 0..token.text.size - size + 1 {
+      piece = token.text.bytes[from..from + size]
+      if runs.has(piece) { pieces.add(piece) }
+    }
+  }
+
+  pieces
 }
 
 test "hex, base64 and prefixed tokens are kept as they are" {
@@ -92,7 +133,8 @@ test "tokens that overlap or hold each other are hidden whole" {
   expect hidden("ababa", "aba") == "#####"
 }
 
-test "so is the start of a token that ends the line, unless it's short" {
+test "so is any piece of a token, unless it's short" {
   expect hidden("K=01234567", "0123456789") == "K=########"
   expect hidden("K=0123456", "0123456789") == "K=0123456"
+  expect hidden("(12345678) 23456789. 3456789", "0123456789") == "(########) ########. 3456789"
 }
