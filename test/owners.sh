@@ -1,0 +1,37 @@
+#!/bin/sh
+# A save keeps a file's owner and its whole mode, or else stops and leaves the file as it was.
+set -eu
+. "$(dirname "$0")/lib.sh"
+umask 077
+touch probe
+{ chown 1234:1234 probe && setpriv --bounding-set=-chown true; } 2> /dev/null \
+  || skip "it needs root and setpriv"
+
+# Takes the exit code, a command, web.env's owner and mode, and what to run retoken with.
+expect_kept() {
+  expected=$1 command=$2 owner=$3 mode=$4
+  shift 4
+  make_services '[ ! -e "$1.down" ]'
+  if [ "$command" = undo ]; then
+    touch etc/web.down
+    expect_exit 1 "$PROGRAM" rotate etc/map.json billing
+    rm etc/web.down
+  fi
+
+  chown "$owner" etc/web.env
+  chmod "$mode" etc/web.env
+  cp etc/web.env before
+  expect_exit "$expected" "$@" "$PROGRAM" "$command" etc/map.json billing
+  now=$(stat -c '%u:%g %a' etc/web.env)
+  [ "$now" = "$owner $mode" ] || fail "$* $command: $owner $mode became $now"
+  [ -z "$(find etc -name '.*')" ] || fail "$* $command: a temporary file was left"
+  expect_text etc/api.env "$(presented)"
+  if [ "$expected" = 1 ]; then
+    expect_text out 'retoken: billing: web.env (TOKEN): '
+    cmp before etc/web.env
+  fi
+}
+
+expect_kept 1 rotate 1234:1234 600 setpriv --bounding-set=-chown
+expect_kept 1 rotate 1234:1234 640 setpriv --bounding-set=-fowner
+expect_kept 0 rotate 1234:1234 2640
