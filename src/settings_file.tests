@@ -52,6 +52,30 @@ test "a save keeps the file's owner, or else is refused" {
   expect (metadata.user, metadata.group, metadata.mode) == (owner, 50, 0o660)
 }
 
+type Mode = Int where 0 <= it <= 0o7777
+type Id = Int where 0 <= it <= 2
+
+test "whichever change to the disk fails, a save keeps the owner, the group and all of the mode" (
+  drawn: Mode,
+  user: Id,
+  group: Id,
+) {
+  mode = drawn & ~others_read_or_write
+  Fs.ignores_modes = true
+  io.save_private("api", "K=a\n")
+  file_details.chown("api", user, group)
+  file_details.chmod("api", mode)
+
+  failing = each(0..=20)
+  start = Fs.changes_tried
+  Fs.failing_changes = [failing]
+  was_saved = read(api()).save(tokens("a b")) catch _ { false }
+  if failing == 20 { expect was_saved and Fs.changes_tried - start <= failing }
+  expect io.read_text("api") == "K=a,b\n" or (io.read_text("api") == "K=a\n" and not was_saved)
+  metadata = file_details.metadata("api", false) else panic("api is missing")
+  expect (metadata.user, metadata.group, metadata.mode) == (user, group, mode)
+}
+
 test "a file that this user may not read isn't taken to have no tokens" {
   io.save_private("api", "K=a\n")
   file_details.chmod("api", 0o200)

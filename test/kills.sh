@@ -29,10 +29,15 @@ for call in fsetxattr fremovexattr fchown fchmod write pwrite64 rename renameat 
   for count in $(seq 100); do
     moment="killed before $call number $count"
     make_services_with_acls
+    chown 2345 etc/web.env 2> /dev/null || true
+    chmod u+s,g+s etc/web.env
+    before=$(acl show etc/web.env etc/api.env)
     code=0
     # The ? lets a machine lack that call.
     { strace -o trace -e "inject=?$call:error=EIO:signal=KILL:when=$count" \
       "$PROGRAM" rotate etc/map.json billing; } > out 2>&1 || code=$?
+    after=$(acl show etc/web.env etc/api.env)
+    [ "$after" = "$before" ] || fail "$moment: the permissions were $before, and are now $after"
     if [ "$code" = 0 ]; then break; fi
     [ "$code" = 137 ] || fail "$moment: it exited with $code: $(cat out)"
 

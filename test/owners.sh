@@ -35,3 +35,28 @@ expect_kept() {
 expect_kept 1 rotate 1234:1234 600 setpriv --bounding-set=-chown
 expect_kept 1 rotate 1234:1234 640 setpriv --bounding-set=-fowner
 expect_kept 0 rotate 1234:1234 2640
+
+for command in rotate undo; do
+  for mode in 600 640 1660 2640 2750 4750 7771; do
+    expect_kept 0 "$command" 1234:5678 "$mode"
+    expect_kept 0 "$command" 0:0 "$mode" setpriv --bounding-set=-chown,-fowner,-fsetid
+    for owner in 1234:5678 1234:0 0:5678; do
+      expect_kept 1 "$command" "$owner" "$mode" setpriv --bounding-set=-chown
+    done
+
+    # A new file begins with mode 600, which only its owner can change.
+    case $mode in 600) code=0 ;; *) code=1 ;; esac
+    expect_kept "$code" "$command" 1234:5678 "$mode" setpriv --bounding-set=-fowner
+
+    # For a stranger to the group, chmod drops the set-group-ID bit and says nothing.
+    case $mode in [27]???) code=1 ;; *) code=0 ;; esac
+    expect_kept "$code" "$command" 1234:5678 "$mode" setpriv --bounding-set=-fsetid
+  done
+
+  # The system may refuse for reasons of its own, or only pretend to obey.
+  if strace -o trace true 2> /dev/null; then
+    for fault in error=EDQUOT retval=0; do
+      expect_kept 1 "$command" 1234:0 600 strace -o trace -e "inject=fchown,fchownat:$fault"
+    done
+  fi
+done
