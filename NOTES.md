@@ -1,7 +1,7 @@
 # Notes
 
 ## Open questions
-None.
+- Does a file's owner include its group? It's taken to, so a save is refused if it can't keep the group, even where the mode gives that group nothing. That stops a user other than root whose own file, of mode 600, has a group that they aren't in. `chgrp` mends it.
 
 ## Rules that must always hold
 1. Wherever a rotation or an undo stops, even at a kill or a power cut, each caller's file holds a token that all its receivers list.
@@ -9,7 +9,7 @@ None.
 3. An old token stays until every caller has confirmed its reload.
 4. A restart goes by what the files hold, and finishes the same rotation or undo. A rotation is only called done when no receiver lists an old token, and an undo when no file has the new one.
 5. Tokens never appear in reports, or in temporary files that others can read. A failed check's report never shows 8 characters in a row that the check printed from one of the map's or the journal's tokens. Others are users who are neither a settings file's owner nor in its group or ACL.
-6. The rest of a settings file is left alone: its other settings, other callers' tokens, comments, owner and permissions, including its ACL.
+6. The rest of a settings file is left alone: its other settings, other callers' tokens and comments. No command leaves it with another owner, group, mode or ACL, even if it's killed.
 7. A list gains no token but the new one.
 8. A restart that finds a caller on an unknown token changes no file and runs no check.
 9. No check is run from a map that every user may write.
@@ -37,7 +37,6 @@ None.
 - The third phase also stops if a caller that the undo had found on the new token has left this token's entry, and another token's caller presents an old token to that list. It may be the same service, still running with the new token.
 - An unfinished undo is called a rotation where it holds up another name or another journal, and where `status` finds that the map no longer has its name.
 - A file that can't be used holds up its own token. If it's a caller's, it also holds up the tokens that share a list with that one. A path that the user may not follow holds up the whole map, since it could lead to a shared list.
-- Unless it's run as root, a rotation or an undo stops at a file that it has to change and that another user owns, since the save would take the file from them.
 - One setting can't present two tokens, or both present and accept. A `key` in the map is refused if it is written as `export KEY`, which could hide that. Services may share a file, and tokens may share a list.
 - A token is printable ASCII without spaces, quotes, backticks, commas, `#`, `$`, `\`, brackets or braces, and has `=` only at its end. A value that has one of `;&|<>()` needs quotes.
 - A key is refused if a shell's declaration sets it in another form than `export KEY=value`. In the search for a second assignment, only ASCII letters make a longer name, and a blank is a space, a tab or a carriage return.

@@ -16,7 +16,7 @@ with scenarios
 const rotate_billing = "rotate map.json billing"
 
 // More than a whole rotation makes, which "a kill at any file operation" checks.
-const most_operations = 400
+const most_operations = 500
 
 fn expect_no_token(result: CommandResult) {
   printed = result.stdout + result.stderr

@@ -1,12 +1,14 @@
 // A service's settings file on the disk.
+import backoff
 import file_changes
 import file_details
 import io
+import system
 import unix
 import ./problem { Problem }
 import ./syntax { Margins }
 import ./token { Token }
-import ./token_map { Service }
+import ./token_map { Place, Service }
 
 // A file as it was when it was read.
 pub type SettingsFile {
@@ -103,13 +105,13 @@ fn SettingsFile.contents(self) -> [u8] {
 }
 
 // Makes the file hold these tokens, atomically and durably. Returns false if it already held them.
-// Fails if someone has edited it since it was read. A caller that's switched back is given the
-// margins that its token had.
+// Fails if someone has edited it since it was read, or if its owner or permissions can't be kept. A
+// caller that's switched back is given the margins that its token had.
 pub fn SettingsFile.save(self, tokens: [Token], margins: Margins? = none) -> Bool {
   // What's written goes to the service's own file, and reads back as these tokens.
-  claim before file_changes.Snapshot.replace_if_unchanged(seen, to, contents, _) {
-    identical(seen, @snapshot)
-      and to == @service.place.path()
+  claim before replace_file(service, was, contents) {
+    @snapshot.bytes == was
+      and service == @service
       and syntax.read(contents, @service.place.key) == tokens
   }
 
@@ -120,17 +122,12 @@ pub fn SettingsFile.save(self, tokens: [Token], margins: Margins? = none) -> Boo
         and io.sync(@service.place.path()) returned _
         and io.sync_parent(@service.place.path()) returned _
     } else {
-      result and file_changes.Snapshot.replace_if_unchanged returned _
+      result and replace_file returned _
     }
   }
 
   // It makes no backup, or any other file.
-  claim never uses files except [
-    file_changes.Snapshot.replace_if_unchanged,
-    file_changes.remove_temps,
-    io.sync,
-    io.sync_parent,
-  ]
+  claim never uses files except [replace_file, file_changes.remove_temps, io.sync, io.sync_parent]
 
   path = @service.place.path()
   {
@@ -154,7 +151,7 @@ pub fn SettingsFile.save(self, tokens: [Token], margins: Margins? = none) -> Boo
       syntax.write(@contents(), @service.place.key, tokens)
     }
 
-    @snapshot.replace_if_unchanged(path, edited)
+    replace_file(@service, @contents(), edited)
     true
   } catch e {
     fail match e {
@@ -162,6 +159,116 @@ pub fn SettingsFile.save(self, tokens: [Token], margins: Margins? = none) -> Boo
       syntax.Flaw(flaw) => problem(@service, flaw.message)
       Problem(other) => other
     }
+  }
+}
+
+// The library's saves go ahead even if they can't keep a file's owner or mode. So this takes the
+// same steps, and looks at the new file before that gets the old one's name.
+fn replace_file(service: Service, was: [u8], contents: [u8]) {
+  claim before io.File.add(_, written) { written == contents }
+
+  // The new file is whole and durable first, and the old one still holds what was read from it.
+  claim before Disk.publish(_, _, _) {
+    io.File.add.calls.size == 1
+      and io.File.add returned _
+      and io.File.sync returned _
+      and last io.read(from, _) returned now
+      and from == service.place.path()
+      and now == was
+  }
+
+  // The two were found to have the same permissions.
+  claim before Disk.publish(published, _, _) {
+    last permissions_at(of) returned replaced
+      and of == service.place.path()
+      and last check_draft(_, draft, wanted) returned _
+      and identical(draft.handle, published)
+      and wanted == replaced
+  }
+
+  claim if succeeds {
+    Disk.publish returned :done and io.sync_parent(service.place.path()) returned _
+  }
+
+  path = service.place.path()
+  folder = match Disk.open_to_change(:path(path)) {
+    :ok(opened) => opened
+    :failed(reason) => fail io.error(path, reason)
+  }
+
+  draft = start_draft(folder, service.place)
+  {
+    // A draft inherits all but the special bits. Those come last, since a write may clear them.
+    wanted = permissions_at(path)
+    check_draft(service, draft, Permissions { ..wanted, mode: wanted.mode & ~special_bits })
+    draft.add(contents)
+    if (wanted.mode & special_bits) != 0 { file_details.set_metadata(draft, mode: wanted.mode) }
+    draft.sync()
+
+    check_draft(service, draft, wanted)
+    if io.read(path) != was or permissions_at(path) != wanted { fail io.error(path, :changed) }
+    match Disk.publish(draft.handle, false, false) {
+      :done => {}
+      :failed(reason) => fail io.error(path, reason)
+      :canceled => fail io.error(path, :canceled)
+      else => fail io.error(path, :other)
+    }
+  } catch e {
+    _ = Disk.unlink(draft.handle)
+    fail e
+  }
+
+  io.sync_parent(path)
+}
+
+// An empty, hidden file beside this one. Saves take turns to have it, even those of other maps.
+fn start_draft(folder: system.OpenFile, place: Place) -> io.File {
+  name = system.raw_name_bytes(place.file.cut_last('/').1 else place.file)
+  var turns = backoff.Backoff.new(Int.max_value(), first_delay: 1ms, max_delay: 100ms)
+  loop {
+    match Disk.draft_in_turn(folder, name, :writable, none) {
+      :ok(handle) => return io.File.of(handle, place.file)
+      :failed(reason) => if reason is not :busy or not turns.wait() {
+        fail io.error(place.path(), reason)
+      }
+    }
+  }
+}
+
+data Permissions { user: Int, group: Int, mode: Int, acl: List<u8>? }
+
+// Set-user-ID, set-group-ID and sticky.
+const special_bits = 0o7000
+
+fn permissions_of(file: io.File) -> Permissions {
+  claim if succeeds {
+    any file_details.metadata_of<io.File>(asked) returned found {
+      identical(asked, file)
+        and (result.user, result.group, result.mode) == (found.user, found.group, found.mode)
+    }
+  }
+
+  metadata = file_details.metadata_of(file)
+  acl: List<u8>? = match FileInfo.get_attribute(file.handle, "system.posix_acl_access") {
+    :ok(entries) => entries
+    :failed(:missing | :unsupported) => none
+    :failed(reason) => fail file.error(reason)
+  }
+
+  Permissions { user: metadata.user, group: metadata.group, mode: metadata.mode, acl }
+}
+
+fn permissions_at(path: Path) -> Permissions {
+  permissions_of(file_details.open_regular_file(path))
+}
+
+fn check_draft(service: Service, draft: io.File, wanted: Permissions) {
+  claim if succeeds {
+    any permissions_of(asked) returned found { identical(asked, draft) and found == wanted }
+  }
+
+  if permissions_of(draft) != wanted {
+    fail problem(service, "it couldn't be saved with the same owner, group and permissions")
   }
 }
 

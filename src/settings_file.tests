@@ -1,7 +1,8 @@
 import system { FakeDisk }
+import tasks
 import unix { FakeProcess }
 import ./helpers { tokens }
-import ./token_map { Place, Spelling }
+import ./token_map { Spelling }
 
 with Fs, Disk, FileInfo, FileControl = FakeDisk.new(), Process = FakeProcess.new()
 
@@ -20,6 +21,17 @@ test "a save doesn't overwrite an edit that was made since the file was read" {
   io.save("api", "PORT=81\nK=a\n")
   expect file.save(tokens("a b")) fails Problem { .. }
   expect io.read_text("api") == "PORT=81\nK=a\n"
+}
+
+test "two saves of one file at the same time don't both succeed" {
+  io.save_private("api", "K=a\n")
+  (file, lists) = (read(api()), ["a b", "a c"])
+  saved = simulate(only: [], () => {
+    tasks.map_index(2, at => file.save(tokens(lists[at])) catch _ { false })
+  })
+
+  expect saved.count(was_saved => was_saved) == 1
+  expect io.read_text("api") == if saved[0] { "K=a,b\n" } else { "K=a,c\n" }
 }
 
 test "a file that a killed run saved, but didn't sync, is synced before it's relied on" {

@@ -9,7 +9,7 @@ touch probe
 
 # Takes the exit code, a command, web.env's owner and mode, and what to run retoken with.
 expect_kept() {
-  expected=$1 command=$2 owner=$3 mode=$4
+  wanted=$1 command=$2 owner=$3 mode=$4
   shift 4
   make_services '[ ! -e "$1.down" ]'
   if [ "$command" = undo ]; then
@@ -21,12 +21,12 @@ expect_kept() {
   chown "$owner" etc/web.env
   chmod "$mode" etc/web.env
   cp etc/web.env before
-  expect_exit "$expected" "$@" "$PROGRAM" "$command" etc/map.json billing
+  expect_exit "$wanted" "$@" "$PROGRAM" "$command" etc/map.json billing
   now=$(stat -c '%u:%g %a' etc/web.env)
   [ "$now" = "$owner $mode" ] || fail "$* $command: $owner $mode became $now"
   [ -z "$(find etc -name '.*')" ] || fail "$* $command: a temporary file was left"
   expect_text etc/api.env "$(presented)"
-  if [ "$expected" = 1 ]; then
+  if [ "$wanted" = 1 ]; then
     expect_text out 'retoken: billing: web.env (TOKEN): '
     cmp before etc/web.env
   fi
@@ -59,4 +59,15 @@ for command in rotate undo; do
       expect_kept 1 "$command" 1234:0 600 strace -o trace -e "inject=fchown,fchownat:$fault"
     done
   fi
+done
+
+# Nor is a file's ACL exchanged for its folder's default one, even where the mode would hide that.
+require_acls
+for file in etc/web.env etc/api.env; do
+  make_services_with_acls
+  chown 2345:2345 "$file"
+  chmod 600 "$file"
+  before=$(acl show "$file")
+  expect_exit 1 setpriv --bounding-set=-fowner "$PROGRAM" rotate etc/map.json billing
+  [ "$(acl show "$file")" = "$before" ] || fail "$before became $(acl show "$file")"
 done
