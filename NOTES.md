@@ -46,6 +46,7 @@
 - A reload check has no time limit without `--timeout`. One that's cut short is killed with all that it started, and one that exits may leave a service running.
 - The tokens that are hidden are those in the journal, those in the step's files before the check, and those in all the map's files after it. If a setting can't be parsed, every word outside its file's comment lines is hidden. A missing file has none.
 - If one of those files can't be read, or an entry in the journal is damaged, a line that says so takes the output's place.
+- If /bin/chmod can't change the mode of a check's pipe, the check is run all the same, with no warning.
 - No output is shown for a check that's stopped because `retoken` got a signal.
 - What a service prints between its start and its check's end counts as the check's output.
 - A kill can leave a hidden temporary file beside a settings file, open to nobody who couldn't read that file at the time. The restart removes it, and may remove other abandoned saves in that folder.

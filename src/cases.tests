@@ -2,6 +2,7 @@
 import file_details
 import io
 import server/scenarios { CommandResult, read_file, remove_file, run_command, write_file }
+import ./helpers
 import ./machine { set_mode, text_of, whole_disk }
 import ./main
 
@@ -25,6 +26,7 @@ fn put_files(files: [(Str, Str)]) {
 
 // Stands in for the programs that the maps name, and leaves the file "checked" behind.
 fn stand_in(program: Str) -> u8 {
+  if program.starts_with("/") { return helpers.other_program(program) }
   {
     io.save("checked", "")
     match program {

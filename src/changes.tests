@@ -18,14 +18,21 @@ const callers: List<Text> = ["web", "cron", "web2", "late"]
 const receivers: List<Text> = ["api", "db", "api2", "spare"]
 
 fn with_services(scene: fn()) {
-  scenarios.run(main.main, autostart: false, other_programs: _ => slow_reload_check(), () => {
-    write_file("map.json", map_of([entry("billing", "web cron web2", "api db api2")]))
-    for name in ["web", "cron", "api", "db"] { deploy(name, "{name}.first", "old-secret\n") }
-    for name in ["web", "api"] { link("{name}2", name) }
-    for name in "web cron web2 api db api2".words() { write_file("{name}.loaded", "old-secret\n") }
+  scenarios.run(
+    main.main,
+    autostart: false,
+    other_programs: name => slow_reload_check(name),
+    () => {
+      write_file("map.json", map_of([entry("billing", "web cron web2", "api db api2")]))
+      for name in ["web", "cron", "api", "db"] { deploy(name, "{name}.first", "old-secret\n") }
+      for name in ["web", "api"] { link("{name}2", name) }
+      for name in "web cron web2 api db api2".words() {
+        write_file("{name}.loaded", "old-secret\n")
+      }
 
-    scene()
-  })
+      scene()
+    },
+  )
 }
 
 fn deploy(name: Str, target: Str, contents: Str) {
@@ -57,7 +64,8 @@ fn read_file(name: Str) -> Text? {
 fn text_of(name: Str) -> Text { read_file(name) else panic("{name} is missing") }
 
 // Takes an hour, and then loads the service's file into its memory, NAME.loaded.
-fn slow_reload_check() -> u8 {
+fn slow_reload_check(program: Str) -> u8 {
+  if program != "reload" { return helpers.other_program(program) }
   name = "{Env.args()[0]}"
   expect everyone_is_accepted()
   if tasks.sleep(1h) is not :woke { return 1 }

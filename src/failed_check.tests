@@ -11,7 +11,7 @@ const rotate_billing = "rotate map.json billing"
 
 // The token "mail" shares web's file, and "audit" shares nothing with billing.
 fn with_tokens(scene: fn()) {
-  scenarios.run(main.main, autostart: false, other_programs: _ => reload_check(), () => {
+  scenarios.run(main.main, autostart: false, other_programs: name => reload_check(name), () => {
     put("map.json", map_of([
       entry("billing", "web:TOKEN", "api"),
       entry("mail", "web:MAIL", "smtp"),
@@ -32,7 +32,8 @@ fn put(name: Str, contents: Str) {
 }
 
 // `reload NAME` fails once NAME.script is there, after it has followed that file's lines.
-fn reload_check() -> u8 {
+fn reload_check(program: Str) -> u8 {
+  if program != "reload" { return helpers.other_program(program) }
   {
     script: Path = "./{Env.args()[0]}.script"
     if not io.exists(script) { return 0 }

@@ -30,3 +30,8 @@ fn services(words: Str) -> Text {
 }
 
 pub fn map_of(entries: [Text]) -> Text { "\{\"tokens\": \{{entries.join(", ")}}}" }
+
+// Stands in for what retoken runs apart from checks. The simulated machine's pipes have no modes.
+pub fn other_program(program: Str) -> u8 {
+  if program == "/bin/chmod" { 0 } else { panic("there's no {program}") }
+}

@@ -17,7 +17,7 @@ pub const first_files: List<(Text, Text)> = [
 ]
 
 pub fn with_services(scene: fn()) {
-  scenarios.run(main.main, autostart: false, other_programs: _ => reload_check(), () => {
+  scenarios.run(main.main, autostart: false, other_programs: name => reload_check(name), () => {
     write_file("map.json", map_of([
       entry("billing", "web:TOKEN cron", "api:TOKENS db"),
       entry("audit", "auditor", "api:TOKENS"),
@@ -46,7 +46,8 @@ pub fn set_mode(name: Str, mode: Int) {
 //
 // It follows every save, and is all that changes a service's memory, so it's also where every test
 // looks for a lockout in the middle of a rotation.
-fn reload_check() -> u8 {
+fn reload_check(program: Str) -> u8 {
+  if program != "reload" { return helpers.other_program(program) }
   name = "{Env.args()[0]}"
   expect everyone_is_accepted()
   {

@@ -25,7 +25,7 @@ pub fn confirm(service: Service, folder: Path, timeout: Duration) {
   }
 
   claim run_check.calls.size <= 1
-  claim never uses programs except [run_check, Exec.pipe, leave_a_reader]
+  claim never uses programs except [run_check, Exec.pipe, let_anyone_write, leave_a_reader]
 
   // A file in its place could fill the disk with tokens, and `> /dev/stderr` would empty it.
   (reader, writer) = match Exec.pipe() {
@@ -33,6 +33,7 @@ pub fn confirm(service: Service, folder: Path, timeout: Duration) {
     :failed(reason) => fail failure(service, :failed(reason), Tail.new())
   }
 
+  let_anyone_write(writer)
   var output = Tail.new()
   bad_ending = tasks.cancel_when_with(
     edit output,
@@ -52,6 +53,30 @@ pub fn confirm(service: Service, folder: Path, timeout: Duration) {
 
   // If we were told to stop, the check's output explains nothing.
   fail failure(service, status, if status is :canceled { Tail.new() } else { output })
+}
+
+// To open /dev/stdout is to open the pipe anew, which its mode denies to a check that has become
+// another user. They only get to write, since it may hold tokens. Stet can't change a pipe's mode
+// itself. If this fails, most checks will still work, and the others will say what they were
+// denied.
+fn let_anyone_write(pipe: net.Conn) {
+  claim before exec.run(command, options, _, _, _, _) {
+    (command.words() == ["/bin/chmod", "622", "/proc/self/fd/3"] or command.words().is_empty())
+      and options.output is :discard
+      and options.error is :discard
+  }
+
+  claim never uses programs except [exec.run]
+
+  options = exec.Start {
+    output: :discard,
+    error: :discard,
+    extra_fds: [pipe.id()],
+    input_permit: exec.any_input(),
+    folder: "/",
+  }
+
+  _ = exec.run("/bin/chmod 622 /proc/self/fd/3", options) catch _ { return }
 }
 
 // Returns how the check ended, or none if it confirmed.

@@ -4,6 +4,7 @@ import ./token_map { CommandLine, Place, Spelling }
 with Exec, Scripts = FakeExec.new(), Net = FakeStreams.new()
 
 const command: CommandLine = ["reload", "a b", "-c", "", "$X;*", "a b", "last"]
+const chmod: CommandLine = ["/bin/chmod", "622", "/proc/self/fd/3"]
 
 fn outcome(script: Script, reload: CommandLine = command) -> Text {
   Exec.register("reload", script)
@@ -18,7 +19,12 @@ fn outcome(script: Script, reload: CommandLine = command) -> Text {
 
 test "a check that exits with 0 confirms, and gets its arguments as they're written" {
   expect outcome(Script { steps: [:sleep(59s)] }) == "confirmed"
-  expect Exec.calls == [command]
+  expect Exec.calls == [chmod, command]
+}
+
+test "a check's verdict doesn't depend on whether its pipe's mode could be changed" {
+  Exec.register("/bin/chmod", each(Script {}, Script { code: 1 }, Script { runnable: false }))
+  expect outcome(Script {}) == "confirmed"
 }
 
 test "a failed check's output is kept apart from the message, in the order that it was written" {
@@ -39,5 +45,5 @@ test "a check that can't start doesn't confirm" {
 test "a command that can't be passed on whole isn't run in part" {
   reload: CommandLine = each(["reload", "a\0b"], ["", "reload"])
   expect outcome(Script {}, reload) == "api: its reload check isn't a program that can be run"
-  expect Exec.calls == []
+  expect Exec.calls == [chmod]
 }
