@@ -36,6 +36,16 @@ fn stand_in(program: Str) -> u8 {
         (line, file) = ("{Env.args()[1]}", Env.args()[2])
         if io.read_text("./{file}").lines().has(line) { 0 } else { 1 }
       }
+      // api loads its list, and then fails if that has lost the old token, until it's mended.
+      "load-api" => {
+        list = io.read_text("api.env")
+        io.save("api.loaded", list)
+        if list.contains("first-token") or io.exists("api-is-mended") { 0 } else { 1 }
+      }
+      "call-api" => {
+        token = io.read_text("web.env").trim().trim_prefix("BILLING_TOKEN=")
+        if io.read_text("api.loaded").contains(token) { 0 } else { 1 }
+      }
       "chmod" => {
         file_details.chmod("./{Env.args()[1]}", 0o602)
         0
@@ -314,5 +324,34 @@ test "a token that has been withdrawn is never put back" {
     before = whole_disk()
     expect_failure(undo_billing, "", "db.tokens")
     expect whole_disk() == before
+  })
+}
+
+test "a rotation that has withdrawn a token can only be finished, even if the files are restored" {
+  with_map(simple_map(web_check: "call-api", api_check: "load-api"), () => {
+    switched = "billing: web.env (BILLING_TOKEN): switched, and reloaded\n"
+    expect run_command(rotate_billing) == CommandResult {
+      exit_code: 1,
+      stdout: added + switched,
+      stderr: "retoken: billing: api.env (ACCEPTED): its reload check exited with 1\n",
+    }
+
+    put_files([("api.env", first_list), ("web.env", "BILLING_TOKEN=first-token\n")])
+    remove_file("checked")
+    before = whole_disk()
+    expect_failure(undo_billing, "", "run rotate")
+    expect whole_disk() == before
+
+    phase = "phase 1 of 3, adding the new token to the receivers\n"
+    expect run_command("status map.json") == CommandResult {
+      exit_code: 1,
+      stdout: "billing: every caller is accepted\nbilling: a rotation stopped at {phase}",
+    }
+
+    put_files([("api-is-mended", "")])
+    withdrawn = "billing: api.env (ACCEPTED): old token withdrawn, and reloaded\n"
+    expect run_command(rotate_billing) == CommandResult {
+      stdout: "billing: resuming at {phase}{added}{switched}{withdrawn}billing: rotated\n",
+    }
   })
 }
