@@ -8,7 +8,8 @@ import server/scenarios {
   wait, write_file,
 }
 import ./machine {
-  everyone_is_accepted, expect_rotated, expect_undone, first_files, stop_at, text_of, with_services,
+  everyone_is_accepted, expect_rotated, expect_undone, first_files, stop_at, text_of, whole_disk,
+  with_services,
 }
 
 with scenarios
@@ -334,6 +335,39 @@ test "a rotation that's killed at any file operation is undone, unless a list ha
     } else {
       _ = finish()
     }
+  })
+}
+
+// If the rotation that has just stopped had withdrawn the old token, then nothing lets an undo
+// begin: not a power cut, a restart that stops early, or a backup from before the rotation.
+fn expect_no_undo_after_a_withdrawal() {
+  if ["api", "db"].all(name => text_of(name).contains("old-secret")) { return }
+  power_loss()
+  if not is_unfinished() { return }
+  stop_at("api", rotate_billing)
+  for (name, contents) in first_files { write_file(name, contents) }
+
+  before = whole_disk()
+  expect not run_command("status map.json").stdout.contains("undone")
+  result = run_command(undo_billing)
+  expect result.exit_code == 1 and result.stdout == "" and result.stderr.contains("run rotate")
+  expect whole_disk() == before
+}
+
+test "wherever a rotation is killed after a withdrawal, it's never undone" {
+  set_time_limit(300s)
+  with_services(() => {
+    operation = each(1..=most_operations)
+    _ = sim.pause_at_file_operation(operation, 1m, () => run_command(rotate_billing), _ => kill())
+    expect_no_undo_after_a_withdrawal()
+  })
+}
+
+test "whatever fails in a rotation, it's never undone after a withdrawal" {
+  set_time_limit(300s)
+  with_services(() => {
+    _ = simulate(() => run_command(rotate_billing))
+    expect_no_undo_after_a_withdrawal()
   })
 }
 

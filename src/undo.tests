@@ -1,4 +1,6 @@
-import server/scenarios { CommandResult, read_file, remove_file, run_command, write_file }
+import server/scenarios {
+  CommandResult, read_file, remove_file, run_command, start_command, wait, write_file,
+}
 import ./helpers { entry, map_of }
 import ./machine { expect_undone, shown_output, stop_at, text_of, whole_disk, with_services }
 
@@ -111,6 +113,21 @@ test "an undo that's refused hasn't begun, so the rotation can still be finished
     expect_refused(undo_billing, "billing: {message}")
     write_file(name, kept)
     expect run_command(rotate_billing).exit_code == 0
+  })
+}
+
+test "a rotation that stops in its last phase, before it has withdrawn anything, can be undone" {
+  with_services(() => {
+    write_file("cron.stuck", "")
+    process = start_command(rotate_billing)
+    wait(1m)
+    write_file("auditor", "old-secret\n")
+    remove_file("cron.stuck")
+    expect process.wait_for_exit(2h) == 1 and process.stderr().contains("the same old token")
+
+    write_file("auditor", "audit-secret\n")
+    expect run_command(undo_billing).exit_code == 0
+    expect_undone()
   })
 }
 
