@@ -2,6 +2,7 @@
 
 ## Open questions
 - Does a file's owner include its group? It's taken to, so a save is refused if it can't keep the group, even where the mode gives that group nothing. That stops a user other than root whose own file, of mode 600, has a group that they aren't in. `chgrp` mends it.
+- Should `undo` also refuse if someone else withdrew the old token, and the rotation then had that receiver reload? The ticket says that a rotation which has withdrawn nothing can be undone, so it doesn't. If the files are then restored without a reload, the undo can lock out a running caller.
 
 ## Rules that must always hold
 1. Wherever a rotation or an undo stops, even at a kill or a power cut, each caller's file holds a token that all its receivers list.
@@ -21,6 +22,7 @@
 15. After an undo, the settings files are byte for byte as before the rotation, if nothing else has edited them.
 16. Whether a check confirms depends only on how it ends, however much it prints.
 17. A service that a check leaves running isn't waited for, and keeps running even if it prints after `retoken` has exited.
+18. Once a rotation has withdrawn an old token, even if it was then killed, no undo of it begins.
 
 ## Other rules
 - A rotation doesn't begin if a caller is already locked out, or if another token's caller presents the same value to one of its lists.
@@ -32,6 +34,7 @@
 - A switch drops the blanks around a caller's token, since a service may take them as part of it. An undo puts them back, unless an earlier version dropped them or the entry has been reformatted since.
 - An undo that skipped its first phase stops if a caller then turns up on the new token. The next run begins with that phase.
 - A running undo stops at a caller that has neither an old token nor the new one, at a list that has lost a token which a caller would end with, and at a file that has the new token again after its step.
+- After a withdrawal, `undo` only says to run `rotate` if the files give it no other reason to refuse.
 - An undo's refusals also apply when it's resumed, and it then stays unfinished.
 - Another token's caller that presents the new token doesn't make `undo` refuse. It stops the third phase, at the first list that they share and that has that token.
 - The third phase also stops if a caller that the undo had found on the new token has left this token's entry, and another token's caller presents an old token to that list. It may be the same service, still running with the new token.

@@ -18,7 +18,7 @@ const rotate_billing = "rotate map.json billing"
 const status = "status map.json"
 
 // More than a whole rotation makes, which "a kill at any file operation" checks.
-const most_operations = 450
+const most_operations = 550
 
 // The machine's map, with this journal.
 fn map_with(journal: Str?) -> Text {

@@ -320,12 +320,22 @@ test "after a kill at any of an undo's file operations, rotate is refused if any
   })
 }
 
-test "a rotation that's killed at any file operation is undone, unless a list has lost the old token" {
+test "a rotation that's killed at any file operation is undone, unless it has begun to withdraw" {
   set_time_limit(300s)
   with_services(() => {
     operation = each(1..=most_operations)
     _ = sim.pause_at_file_operation(operation, 1m, () => run_command(rotate_billing), _ => kill())
-    can_undo = is_unfinished() and ["api", "db"].all(name => text_of(name).contains("old-secret"))
+
+    // It may be in doubt, but only once every caller has reloaded with the new token.
+    is_in_doubt = read_file("map.json.rotations/billing") is some(entry)
+      and entry.contains(`"may_have_withdrawn":true`)
+    if is_in_doubt {
+      expect not (text_of("web.loaded") + text_of("cron.loaded")).contains("secret")
+    }
+
+    can_undo = is_unfinished()
+      and not is_in_doubt
+      and ["api", "db"].all(name => text_of(name).contains("old-secret"))
     expect run_command("status map.json").stdout.contains("it can still be undone") == can_undo
     expect run_command(undo_billing).exit_code == if can_undo { 0 } else { 1 }
     if can_undo {

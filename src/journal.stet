@@ -1,6 +1,6 @@
 // Remembers which tokens an unfinished rotation is replacing, which the settings files can't say.
-// It also notes that an undo has begun. It doesn't record progress, so it can never disagree with
-// them about that.
+// It also notes that a withdrawal or an undo has begun, since each rules out the other. It records
+// no other progress, so it can never disagree with them about what's left to do.
 //
 // Each token has a file in a private folder, for as long as its rotation lasts. That's the folder
 // which the map names, or else one beside the map.
@@ -19,6 +19,7 @@ data Entry {
   new_token: Text,
   origins: List<SavedOrigin> = [],
   margins: List<CallerMargins> = [],
+  may_have_withdrawn: Bool = false,
   is_undoing: Bool = false,
   returning: List<Spelling> = [],
 }
@@ -192,6 +193,7 @@ fn decode(contents: [u8]) -> Rotation? {
     new_token,
     origins,
     margins: entry.margins,
+    may_have_withdrawn: entry.may_have_withdrawn,
     is_undoing: entry.is_undoing,
     returning: entry.returning,
   }
@@ -217,6 +219,7 @@ pub fn Journal.record(self, name: Str, rotation: Rotation) {
       token: origin.token.expose(),
     }),
     margins: rotation.margins,
+    may_have_withdrawn: rotation.may_have_withdrawn,
     is_undoing: rotation.is_undoing,
     returning: rotation.returning,
   }
@@ -228,6 +231,7 @@ spec fn is_record_of(contents: [u8], saved: Entry, rotation: Rotation) -> Bool {
   json.spells(contents, saved)
     and saved.new_token == rotation.new_token.expose()
     and saved.margins == rotation.margins
+    and saved.may_have_withdrawn == rotation.may_have_withdrawn
     and saved.is_undoing == rotation.is_undoing
     and saved.returning == rotation.returning
     and saved.old_tokens.size == rotation.old_tokens.size

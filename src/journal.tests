@@ -40,6 +40,7 @@ test "the tokens that are read back are those that were recorded" (
   seeds: List<u8>,
   last: u8,
   key: Text?,
+  may_have_withdrawn: Bool,
   is_undoing: Bool,
 ) {
   on_machine(map => {
@@ -54,6 +55,7 @@ test "the tokens that are read back are those that were recorded" (
       old_tokens,
       new_token: varied_token(last),
       origins,
+      may_have_withdrawn,
       is_undoing,
       returning,
     }

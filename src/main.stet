@@ -24,7 +24,7 @@ claim never uses rotate.Job.take_step except [rotate.Job.take_all_steps]
 claim never uses rotate.Job.take_all_steps except [rotate.run]
 claim never uses undo.Job.take_step except [undo.Job.take_all_steps]
 claim never uses undo.Job.take_all_steps except [undo.run]
-claim never uses journal.Journal.record except [rotate.run, undo.run]
+claim never uses journal.Journal.record except [rotate.run, rotate.Job.take_step, undo.run]
 claim never uses journal.Journal.forget except [rotate.run, undo.run]
 claim never uses programs except [reload.confirm]
 

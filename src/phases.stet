@@ -20,6 +20,9 @@ pub data Rotation {
   origins: List<Origin> = [],
   // The blanks that each caller's switch drops, for an undo to put back.
   margins: List<CallerMargins> = [],
+  // Once this is set, the rotation can only be finished. A receiver may be running without an old
+  // token, whatever its file holds.
+  may_have_withdrawn: Bool = false,
   // Once this is set, the rotation can only be undone.
   is_undoing: Bool = false,
   // The callers that the undo has found on the new token, and that may still be running with it.

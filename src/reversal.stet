@@ -18,6 +18,7 @@ pub type Step = confirm(receiver: Size) | switch_back(caller: Size) | withdraw(r
 
 // Why an undo, or one of its steps, would be unsafe.
 pub type Obstacle =
+  | withdrawn
   | unknown_token(caller: Size)
   | unknown_origin(caller: Size)
   | old_token_missing(receiver: Size, caller: Size)
@@ -52,18 +53,22 @@ pub fn plan(rotation: Rotation, callers: [Service], holdings: Holdings) -> Rever
 
   needed = planned.final_tokens(holdings)
   for receiver in 0..holdings.receivers.size { check_list(receiver, needed, holdings) }
+  if rotation.may_have_withdrawn { fail Obstacle.withdrawn }
   planned
 }
 
-// Each caller has an old token to end with, and every receiver lists it.
+// Nothing has been withdrawn, each caller has an old token to end with, and every receiver lists
+// it.
 pub spec fn can_begin(rotation: Rotation, callers: [Service], holdings: Holdings) -> Bool {
-  callers.size == holdings.callers.size and every at, held in holdings.callers {
-    if held == rotation.new_token {
-      own_token(rotation, callers[at].spelling) is some(own) and is_accepted(own, holdings)
-    } else {
-      rotation.old_tokens.has(held) and is_accepted(held, holdings)
+  not rotation.may_have_withdrawn
+    and callers.size == holdings.callers.size
+    and every at, held in holdings.callers {
+      if held == rotation.new_token {
+        own_token(rotation, callers[at].spelling) is some(own) and is_accepted(own, holdings)
+      } else {
+        rotation.old_tokens.has(held) and is_accepted(held, holdings)
+      }
     }
-  }
 }
 
 spec fn is_accepted(token: Token, holdings: Holdings) -> Bool {

@@ -69,6 +69,13 @@ test "an undo is refused for an unknown token, or one that a list has lost" {
   expect planned(holdings("one two", ["two"])) fails :old_token_missing(0, 0)
 }
 
+test "an undo is refused after a withdrawal, though what the files show is named first" {
+  late = Rotation { ..rotation(), may_have_withdrawn: true }
+  expect planned(each(switched(), holdings("one two", ["one two"])), undone: late) fails :withdrawn
+  expect planned(holdings("new mine", ["one two new"]), undone: late) fails :unknown_token(1)
+  expect planned(holdings("new new", ["new"]), undone: late) fails :old_token_missing(0, 0)
+}
+
 test "no caller is switched back if the receivers weren't asked to confirm" {
   undo = planned(holdings("one two", ["one two new"]))
   expect not undo.confirms_receivers

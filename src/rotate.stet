@@ -22,16 +22,20 @@ pub fn run(map: TokenMap, group: Group, journal: Journal, timeout: Duration) {
       and identical(job, Job { map, group, rotation: recorded, timeout })
   }
 
-  // A restart goes on with the journal's tokens. New ones are only planned if it has none.
+  // A restart goes on with the journal's tokens. New ones are only planned if it has none. All
+  // that's added later is the note of a withdrawal.
   claim before Journal.record(_, _, rotation) {
-    any Journal.unfinished(_, name) returned kept {
+    (any Journal.unfinished(_, name) returned kept {
       name == group.name
         and if kept is some(left) {
           differ_only_in_margins(left, rotation)
         } else {
           any plan(_) returned planned { differ_only_in_margins(planned, rotation) }
         }
-    }
+    })
+      or any Journal.record(_, _, earlier) returned _ {
+        rotation == Rotation { ..earlier, may_have_withdrawn: true }
+      }
   }
 
   // Once an undo has begun, nothing is recorded or printed, and so no step is taken.
@@ -44,7 +48,9 @@ pub fn run(map: TokenMap, group: Group, journal: Journal, timeout: Duration) {
   // Nothing is saved, run or printed unless the first look at the files found every caller on an
   // old token or the new one.
   claim before Journal.record(_, _, rotation) {
-    last survey.inspect(_, _) returned seen and phases.knows_every_caller(rotation, seen.holdings)
+    Journal.record returned _
+      or (last survey.inspect(_, _) returned seen
+        and phases.knows_every_caller(rotation, seen.holdings))
   }
 
   claim before report.progress(_, _) {
@@ -267,6 +273,23 @@ fn Job.take_step(self, step: Step, journal: Journal) {
       }
   }
 
+  // No list loses a token until the journal says that this may have happened.
+  claim before SettingsFile.save(file, tokens) {
+    step is :switch(_)
+      or (every token in file.tokens { tokens.has(token) })
+      or Journal.record returned _
+  }
+
+  // That's all that a step notes, and only if it's about to withdraw one.
+  claim before Journal.record(_, name, recorded) {
+    name == @group.name
+      and recorded == Rotation { ..@rotation, may_have_withdrawn: true }
+      and step is :withdraw(at)
+      and last survey.inspect(_, _) returned seen
+      and Rotation.after returned _
+      and any token in seen.holdings.receivers[at].listed { @rotation.old_tokens.has(token) }
+  }
+
   // A step only counts once its own service has confirmed a reload, after the save.
   claim before reload.confirm(service, folder, timeout) {
     SettingsFile.save returned _
@@ -286,6 +309,10 @@ fn Job.take_step(self, step: Step, journal: Journal) {
   }
 
   file = found.file_for(step)
+  if step is :withdraw(_) and file.tokens.any(token => @rotation.old_tokens.has(token)) {
+    journal.record(@group.name, Rotation { ..@rotation, may_have_withdrawn: true })
+  }
+
   was_saved = file.save(next.tokens_for(step))
   reload.confirm(file.service, @map.folder, @timeout) catch failure {
     fail failed_check.explain(failure, @map, found, @rotation, journal)

@@ -225,6 +225,7 @@ table describe(step: Step, was_saved: Bool) -> Str {
 
 fn explain(obstacle: Obstacle, found: Survey) -> Problem {
   message = match obstacle {
+    :withdrawn => "the rotation has begun to withdraw the old token, so run rotate to finish it"
     :unknown_token(at) => found.explain(:unknown_token(at))
     :unknown_origin(at) =>
       "it isn't known which old token {found.callers[at].service.label} should get back"
