@@ -1,7 +1,10 @@
 import file_details
+import sim
 import server/scenarios {
   CommandResult, main_host, remove_file, run_command, start_command, wait, write_file,
 }
+import ./helpers { entry, map_of, one_token }
+import ./survey
 import ./machine { set_mode, stop_at, with_services }
 
 with scenarios
@@ -171,5 +174,144 @@ test "a name from the map can't add a line or a color to an error" {
     write_file("map.json", machine.text_of("map.json").replace(`"db"`, `"d\n\u001b[31mb"`))
     expect run_command("status map.json").stderr
       == "retoken: billing: d\u{fffd}\u{fffd}[31mb: no such file or folder\n"
+  })
+}
+
+// Which of three lists a service has, and whether the map spells its path in another way.
+data Shared { list: Few, is_respelled: Bool }
+type Few = Int where 0 <= it <= 2
+
+// A file has some of the tokens 0, 1 and 2, unless it can't be used.
+type Contents = one(Few) | several(List<Few>) | all | missing | open_to_all | garbled
+type Progress = idle | rotating(new: Few, may_have_withdrawn: Bool) | undoing | damaged
+
+data DrawnToken {
+  caller: Contents,
+  second_caller: Contents?,
+  receiver: Shared,
+  second_receiver: Shared?,
+  progress: Progress,
+}
+
+fn put(name: Str, contents: Contents) {
+  text: Text = match contents {
+    :one(token) => "{token}\n"
+    :several(tokens) => tokens.map(token => "{token}\n").join("")
+    :all | :open_to_all => "0\n1\n2\n"
+    :missing => return
+    :garbled => "a b\n"
+  }
+
+  write_file(name, text)
+  set_mode(name, if contents is :open_to_all { 0o644 } else { 0o600 })
+}
+
+fn put_map(tokens: [DrawnToken], lists: [Contents; 3]) {
+  for at, contents in lists { put("list{at}", contents) }
+  var entries = List<Text>()
+  for at, token in tokens {
+    callers = [some(token.caller), token.second_caller].filter_map(caller => caller)
+    for nth, contents in callers { put("caller{at}-{nth}", contents) }
+    receivers = [some(token.receiver), token.second_receiver].filter_map(receiver => receiver)
+    entries.push(
+      entry(
+        "t{at}",
+        List.filled_by(callers.size, nth => "caller{at}-{nth}").join(" "),
+        receivers
+          .map(each => "{if each.is_respelled { "./" } else { "" }}list{each.list}")
+          .join(" "),
+      )
+    )
+  }
+
+  write_file("map.json", map_of(entries))
+}
+
+fn put_progress(opened: Journal, name: Str, progress: Progress) {
+  match progress {
+    :idle => {}
+    :rotating(new, may_have_withdrawn) => opened.record(name, Rotation {
+      old_tokens: [one_token("{(new + 1) % 3}")],
+      new_token: one_token("{new}"),
+      may_have_withdrawn,
+    })
+    :undoing => opened.record(name, Rotation {
+      old_tokens: [one_token("0")],
+      new_token: one_token("1"),
+      is_undoing: true,
+    })
+    :damaged => io.save(opened.path_of(name), "")
+  }
+}
+
+// Looks at one token alone, with all the reading that a rotation does.
+fn slow_model(map: TokenMap, group: Group, opened: Journal) -> Finding {
+  found = survey.inspect(map, group)
+  var lines = found.lockouts()
+  rotation = opened.unfinished(group.name)
+    else return if lines.is_empty() { :well } else { :needs_attention(lines) }
+
+  if lines.is_empty() { lines.push("every caller is accepted") }
+  if rotation.is_undoing { return :needs_attention(lines + ["an undo stopped"]) }
+  lines.push("a rotation stopped at {rotation.phase(found.holdings).title}")
+  _ = reversal.plan(rotation, group.callers, found.holdings) catch _ {
+    return :needs_attention(lines)
+  }
+
+  :needs_attention(lines + ["it can still be undone"])
+}
+
+test "however tokens share lists, status says of each what a rotation would find" (
+  drawn: List<DrawnToken>,
+  lists: [Contents; 3],
+  are_sound: Bool,
+) {
+  // Otherwise nearly every token is held up by some file.
+  tokens = drawn.first_items(6).map(token => DrawnToken {
+    ..token,
+    caller: if are_sound and token.caller is not :one(_) { :one(0) } else { token.caller },
+    second_caller: if token.second_caller is some(:one(_)) or not are_sound {
+      token.second_caller
+    } else {
+      none
+    },
+  })
+
+  with_services(() => {
+    put_map(tokens, lists)
+    main_host().run_function(() => {
+      {
+        map = token_map.load("map.json")
+        opened = journal.open_to_edit(map)
+        for at, token in tokens { put_progress(opened, "t{at}", token.progress) }
+        findings = examine_all(map, opened)
+        expect findings.size == tokens.size
+        for group in map.groups {
+          expect findings.get(group.name)
+            == (slow_model(map, group, opened) catch problem { :unreadable(problem) })
+        }
+      } catch e {
+        panic("{e}")
+      }
+    })
+  })
+}
+
+test "however tokens share lists, status makes only a few file operations for each service" (
+  sharing: List<(Shared, Shared?)>,
+  list: Contents,
+) {
+  tokens = List.filled_by(30, at => {
+    (receiver, second_receiver) =
+      sharing.get(at) else (Shared { list: 0, is_respelled: false }, none)
+    DrawnToken { caller: :one(0), second_caller: none, receiver, second_receiver, progress: :idle }
+  })
+
+  with_services(() => {
+    put_map(tokens, [:all, :all, list])
+    services = tokens.sum(token => if token.second_receiver is none { 2 } else { 3 })
+    (_, overran) =
+      sim.pause_at_file_operation(10 * services, 1m, () => run_command("status map.json"), _ => {})
+    expect overran is none
   })
 }
