@@ -8,7 +8,7 @@ import ./settings_file
 import ./survey { Survey }
 import ./tail { Tail }
 import ./token { Token }
-import ./token_map { Service, TokenMap }
+import ./token_map { TokenMap }
 
 // `found` is what the files held before the check, which may have changed them since.
 pub fn explain(
@@ -48,14 +48,10 @@ fn other_tokens(map: TokenMap, found: Survey, opened: Journal) -> List<Token> {
   // The check may also have moved a link, or changed the map.
   latest = token_map.load(map.source) catch _ { map }
   before = Map.of(found.callers + found.receivers, file => (file.service.place.file, file))
-  for place, service in Map.of(services(map) + services(latest), each => (each.place, each)) {
+  for place, service in Map.of(map.services() + latest.services(), each => (each.place, each)) {
     if before.get(place.file) is some(file) { tokens += file.possible_tokens(place.key) }
     tokens += settings_file.read_possible_tokens(service)
   }
 
   tokens
-}
-
-fn services(map: TokenMap) -> List<Service> {
-  map.groups.flat_map(group => group.callers + group.receivers)
 }

@@ -87,8 +87,12 @@ pub fn SettingsFile.presented(self) -> Token {
   claim succeeds == (@tokens.size == 1)
   claim if succeeds { @tokens == [result] }
 
+  only_token(@service, @tokens)
+}
+
+pub fn only_token(caller: Service, tokens: [Token]) -> Token {
   [token] =
-    @tokens else fail problem(@service, "a caller should hold one token, and it has {@tokens.size}")
+    tokens else fail problem(caller, "a caller should hold one token, and it has {tokens.size}")
 
   token
 }
@@ -278,6 +282,6 @@ fn remove_temporaries(service: Service) {
   _ = file_changes.remove_temps(service.place.folder()) catch io.Error { reason: :denied, .. } { 0 }
 }
 
-fn problem(service: Service, reason: Str) -> Problem {
+pub fn problem(service: Service, reason: Str) -> Problem {
   Problem { message: "{service.label}: {reason}" }
 }

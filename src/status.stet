@@ -1,5 +1,6 @@
 // The status command.
 import io
+import ./census { Census }
 import ./journal { Journal }
 import ./problem { Problem }
 import ./report
@@ -34,9 +35,14 @@ pub fn show(map: TokenMap) -> Bool {
 }
 
 fn examine_all(map: TokenMap, held: read Journal?) -> Map<Text, Finding> {
+  claim before examine(given, _, _) {
+    last Census.of(from) returned taken and identical(from, map) and identical(given, taken)
+  }
+
+  files = Census.of(map)
   var findings = Map<Text, Finding>()
   for group in map.groups {
-    findings[group.name] = examine(map, group, held) catch problem { :unreadable(problem) }
+    findings[group.name] = examine(files, group, held) catch problem { :unreadable(problem) }
   }
 
   // If a token was renamed in the middle of a rotation, its old value may still be accepted.
@@ -50,26 +56,27 @@ fn examine_all(map: TokenMap, held: read Journal?) -> Map<Text, Finding> {
   findings
 }
 
-fn examine(map: TokenMap, group: Group, held: read Journal?) -> Finding {
+fn examine(files: Census, group: Group, held: read Journal?) -> Finding {
   // All is well just if every caller is accepted, and no rotation is unfinished.
   claim if succeeds {
-    any survey.inspect(_, inspected) returned seen {
-      inspected == group
-        and (result is :well)
-          == (phases.accepts_everyone(seen.holdings)
-            and (held is none or Journal.unfinished(name: group.name) returned none))
-    }
+    (result is :well)
+      == (census.accepts_everyone(files, group)
+        and (held is none or Journal.unfinished(name: group.name) returned none))
   }
 
-  found = survey.inspect(map, group)
-  var lines = found.lockouts()
+  files.check(group)
+  var lines = files.holdings(group).lockouts().map(((caller, receiver)) => {
+    survey.describe_lockout(group.callers[caller], group.receivers[receiver])
+  })
+
   if held is some(opened) and opened.unfinished(group.name) is some(rotation) {
     if lines.is_empty() { lines.push(all_accepted) }
     if rotation.is_undoing {
       lines.push("an undo stopped")
     } else {
-      lines.push("a rotation stopped at {rotation.phase(found.holdings).title}")
-      if can_undo(rotation, group, found.holdings) { lines.push("it can still be undone") }
+      holdings = files.holdings(group, rotation.old_tokens + [rotation.new_token])
+      lines.push("a rotation stopped at {rotation.phase(holdings).title}")
+      if can_undo(rotation, group, holdings) { lines.push("it can still be undone") }
     }
   }
 

@@ -82,8 +82,12 @@ pub spec fn are_files_of(files: [SettingsFile], services: [Service]) -> Bool {
 // A line for each receiver that doesn't list a caller's token.
 pub fn Survey.lockouts(self) -> List<Text> {
   @holdings.lockouts().map(((caller, receiver)) => {
-    "{@receivers[receiver].service.label} doesn't list the token in {@callers[caller].service.label}"
+    describe_lockout(@callers[caller].service, @receivers[receiver].service)
   })
+}
+
+pub fn describe_lockout(caller: Service, receiver: Service) -> Text {
+  "{receiver.label} doesn't list the token in {caller.label}"
 }
 
 pub fn Survey.file_for(self, step: Step) -> read SettingsFile {

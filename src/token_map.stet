@@ -213,6 +213,10 @@ fn are_alike(these: [Service], those: [Service]) -> Bool {
   true
 }
 
+pub fn TokenMap.services(self) -> List<Service> {
+  @groups.flat_map(group => group.callers + group.receivers)
+}
+
 fn TokenMap.names(self) -> Text { @groups.map(group => group.name).join(", ") }
 
 // The callers of other tokens that this receiver's list has to go on accepting.
