@@ -169,7 +169,12 @@ pub fn SettingsFile.save(self, tokens: [Token], margins: Margins? = none) -> Boo
 // The library's saves go ahead even if they can't keep a file's owner or mode. So this takes the
 // same steps, and looks at the new file before that gets the old one's name.
 fn replace_file(service: Service, was: [u8], contents: [u8]) {
-  claim before io.File.add(_, written) { written == contents }
+  // It's a draft of the service's own file that's given these contents.
+  claim before Disk.open_to_change(at) { at is :path(to) and to == service.place.path() }
+  claim before start_draft(_, place) { place == service.place }
+  claim before io.File.add(to, written) {
+    written == contents and any start_draft(_, _) returned draft { identical(to, draft) }
+  }
 
   // The new file is whole and durable first, and the old one still holds what was read from it.
   claim before Disk.publish(_, _, _) {
@@ -193,6 +198,19 @@ fn replace_file(service: Service, was: [u8], contents: [u8]) {
   claim if succeeds {
     Disk.publish returned :done and io.sync_parent(service.place.path()) returned _
   }
+
+  // The draft is the only file that it makes or changes.
+  claim never uses files except [
+    files.read,
+    Disk.open_to_change,
+    Disk.draft_in_turn,
+    io.File.add,
+    file_details.set_metadata,
+    io.File.sync,
+    Disk.publish,
+    Disk.unlink,
+    io.sync_parent,
+  ]
 
   path = service.place.path()
   folder = match Disk.open_to_change(:path(path)) {
