@@ -28,6 +28,6 @@ if strace -o trace true 2> /dev/null; then
   make_services true
   expect_exit 0 strace -f -o trace -e trace=%file "$PROGRAM" rotate etc/map.json billing
   grep -e O_CREAT -e O_TMPFILE trace | grep -v /dev/null > created
-  [ "$(wc -l < created)" -ge 4 ] || fail "expected to see the journal and three saves"
+  [ "$(wc -l < created)" -ge 5 ] || fail "expected two saves of the journal and three of settings"
   if grep -v '[ =]0600' created; then fail "a file was created with a wider mode"; fi
 fi

@@ -56,4 +56,5 @@ for call in fsetxattr fremovexattr fchown fchmod write pwrite64 rename renameat 
   [ "$code" = 0 ] || fail "a rotation makes more calls of $call than were tried"
 done
 
-[ "$with_tokens" = 4 ] || fail "the journal and three saves should leave 4 temporaries, not $with_tokens"
+[ "$with_tokens" = 5 ] \
+  || fail "two saves of the journal and three of settings should leave 5 temporaries, not $with_tokens"
