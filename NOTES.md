@@ -1,9 +1,5 @@
 # Notes
 
-## Open questions
-- Does a file's owner include its group? It's taken to, so a save is refused if it can't keep the group, even where the mode gives that group nothing. That stops a user other than root whose own file, of mode 600, has a group that they aren't in. `chgrp` mends it.
-- Should `undo` also refuse if someone else withdrew the old token, and the rotation then had that receiver reload? The ticket says that a rotation which has withdrawn nothing can be undone, so it doesn't. If the files are then restored without a reload, the undo can lock out a running caller.
-
 ## Rules that must always hold
 1. Wherever a rotation or an undo stops, even at a kill or a power cut, each caller's file holds a token that all its receivers list.
 2. No caller is switched until every receiver has confirmed a reload with the new token.
