@@ -1,9 +1,9 @@
 // The owner's cases, on a machine with web.env and api.env. Every file starts with mode 600.
 import file_details
 import io
-import server/scenarios { CommandResult, read_file, remove_file, run_command, write_file }
+import server/scenarios { CommandResult, read_file, remove_file, run_command }
 import ./helpers
-import ./machine { set_mode, text_of, whole_disk }
+import ./host { set_mode, text_of, whole_disk, write_private }
 import ./main
 
 with scenarios
@@ -12,16 +12,9 @@ const rotate_billing = "rotate map.json billing"
 
 fn with_files(files: [(Str, Str)], scene: fn()) {
   scenarios.run(main.main, autostart: false, other_programs: name => stand_in(name), () => {
-    put_files(files)
+    for (name, contents) in files { write_private(name, contents) }
     scene()
   })
-}
-
-fn put_files(files: [(Str, Str)]) {
-  for (name, contents) in files {
-    write_file(name, contents)
-    set_mode(name, 0o600)
-  }
 }
 
 // Stands in for the programs that the maps name, and leaves the file "checked" behind.
@@ -133,7 +126,9 @@ test "a restart doesn't list its token again after the tokens were replaced by h
   with_map(simple_map(web_check: "test -e web-is-up"), () => {
     stop_at_web()
     (api, web) = ("ACCEPTED=someone-else,by-hand\n", "BILLING_TOKEN=by-hand\n")
-    put_files([("api.env", api), ("web.env", web), ("web-is-up", "")])
+    write_private("api.env", api)
+    write_private("web.env", web)
+    write_private("web-is-up", "")
     result = run_command(rotate_billing)
     expect text_of("api.env") == api and text_of("web.env") == web
     expect read_file("checked") is none
@@ -190,7 +185,8 @@ fn expect_only_the_new_token() {
 test "a stopped rotation is finished from a copy of a map that names its journal" {
   with_three_tokens("A", () => {
     stop_at_web()
-    put_files([("next.json", text_of("map.json")), ("web-is-up", "")])
+    write_private("next.json", text_of("map.json"))
+    write_private("web-is-up", "")
     expect run_command("status next.json").exit_code == 1
     expect run_command("rotate next.json billing") == CommandResult {
       stdout: """
@@ -212,7 +208,7 @@ test "a stopped rotation is finished from a copy of a map that names its journal
 test "a restart withdraws every old token, though no caller's file has it any longer" {
   with_three_tokens(each("B", "C"), () => {
     expect run_command(rotate_billing).exit_code == 1
-    put_files([("web-is-up", "")])
+    write_private("web-is-up", "")
     expect run_command(rotate_billing).exit_code == 0
     expect_only_the_new_token()
   })
@@ -241,7 +237,8 @@ test "an undo that stops and is resumed gives three callers their own tokens bac
 
   with_files(files, () => {
     map = "\{{billing(callers.join(", "), service("api.env", "ACCEPTED"))}}\n"
-    put_files([("map.json", map), ("b.state", "up\n")])
+    write_private("map.json", map)
+    write_private("b.state", "up\n")
     switched =
       "billing: a.env (TOKEN): switched, and reloaded\nbilling: b.token: switched, and reloaded\n"
     expect_failure(rotate_billing, added + switched, "c.env")
@@ -255,14 +252,14 @@ test "an undo that stops and is resumed gives three callers their own tokens bac
         """,
     }
 
-    put_files([("b.state", "down\n")])
+    write_private("b.state", "down\n")
     confirmed = "billing: api.env (ACCEPTED): old token still listed, and reloaded\n"
     expect_failure(
       undo_billing,
       confirmed + "billing: a.env (TOKEN): switched back, and reloaded\n",
       "b.token",
     )
-    put_files([("b.state", "up\n")])
+    write_private("b.state", "up\n")
     expect_failure(rotate_billing, "", "undo")
     expect run_command(undo_billing) == CommandResult {
       stdout: """
@@ -288,15 +285,13 @@ const new_token = "5f0c9a7e3b1d48c6a2e97f04d8b3165ce7a90b42f6d1c83570e4a9b2c6d8f
 fn with_earlier_rotation(api_check: Str, web_token: Str, db_token: Str, scene: fn()) {
   receivers = "{service("api.env", "ACCEPTED", api_check)}, {service("db.tokens", none)}"
   with_map("\{{billing(service("web.env", "BILLING_TOKEN"), receivers)}}\n", () => {
-    put_files([
-      (
-        "map.json.rotations/billing",
-        "\{\"old_tokens\":[\"first-token\"],\"new_token\":\"{new_token}\"}",
-      ),
-      ("api.env", "ACCEPTED=someone-else,first-token,{new_token}\n"),
-      ("db.tokens", "{db_token}\n"),
-      ("web.env", "BILLING_TOKEN={web_token}\n"),
-    ])
+    write_private(
+      "map.json.rotations/billing",
+      "\{\"old_tokens\":[\"first-token\"],\"new_token\":\"{new_token}\"}",
+    )
+    write_private("api.env", "ACCEPTED=someone-else,first-token,{new_token}\n")
+    write_private("db.tokens", "{db_token}\n")
+    write_private("web.env", "BILLING_TOKEN={web_token}\n")
     set_mode("map.json.rotations", 0o700)
     scene()
   })
@@ -336,7 +331,8 @@ test "a rotation that has withdrawn a token can only be finished, even if the fi
       stderr: "retoken: billing: api.env (ACCEPTED): its reload check exited with 1\n",
     }
 
-    put_files([("api.env", first_list), ("web.env", "BILLING_TOKEN=first-token\n")])
+    write_private("api.env", first_list)
+    write_private("web.env", "BILLING_TOKEN=first-token\n")
     remove_file("checked")
     before = whole_disk()
     expect_failure(undo_billing, "", "run rotate")
@@ -348,7 +344,7 @@ test "a rotation that has withdrawn a token can only be finished, even if the fi
       stdout: "billing: every caller is accepted\nbilling: a rotation stopped at {phase}",
     }
 
-    put_files([("api-is-mended", "")])
+    write_private("api-is-mended", "")
     withdrawn = "billing: api.env (ACCEPTED): old token withdrawn, and reloaded\n"
     expect run_command(rotate_billing) == CommandResult {
       stdout: "billing: resuming at {phase}{added}{switched}{withdrawn}billing: rotated\n",

@@ -1,11 +1,10 @@
 // Rotations and undos whose services are changed under them, as a deployment or an operator might
 // do.
-import file_details
 import io
 import tasks
 import server/scenarios { kill, main_host, start_command, wait, write_file }
 import ./helpers { entry, map_of }
-import ./machine { set_mode }
+import ./host { link, set_mode, write_private }
 import ./main
 
 with scenarios
@@ -36,20 +35,8 @@ fn with_services(scene: fn()) {
 }
 
 fn deploy(name: Str, target: Str, contents: Str) {
-  write_file(target, contents)
-  set_mode(target, 0o600)
+  write_private(target, contents)
   link(name, target)
-}
-
-fn link(name: Str, target: Str) {
-  main_host().run_function(() => {
-    {
-      io.remove("./{name}")
-      file_details.make_symlink_below(io.Folder.open_to_edit("."), name, target)
-    } catch e {
-      panic("{e}")
-    }
-  })
 }
 
 // Follows links, which scenarios.read_file doesn't.

@@ -1,16 +1,14 @@
 // Maps that name their journal, and deployments that replace them with copies.
-import file_details
 import io
 import sim
 import tasks
 import server/scenarios {
-  CommandResult, kill, main_host, power_loss, read_file, remove_file, run_command, start_command,
-  wait, write_file,
+  CommandResult, kill, power_loss, read_file, remove_file, run_command, start_command, wait,
+  write_file,
 }
 import ./helpers { entry, map_of }
-import ./machine {
-  everyone_is_accepted, expect_rotated, set_mode, shown_output, text_of, whole_disk, with_services,
-}
+import ./host { Opening, link, on_host, open_to_others, set_mode, text_of, whole_disk }
+import ./machine { everyone_is_accepted, expect_rotated, shown_output, with_services }
 
 with scenarios
 
@@ -28,17 +26,6 @@ fn map_with(journal: Str?) -> Text {
   ])
 
   if journal is some(folder) { "\{\"journal\": \"{folder}\", {map.trim_prefix("\{")}" } else { map }
-}
-
-fn on_host<T: Owned>(work: fn() -> T fails io.Error) -> T {
-  main_host().run_function(() => work() catch e { panic("{e}") })
-}
-
-fn link(name: Str, target: Str) {
-  on_host(() => {
-    io.remove("./{name}")
-    file_details.make_symlink_below(io.Folder.open_to_edit("."), name, target)
-  })
 }
 
 // Leaves billing's rotation unfinished, with every caller switched.
@@ -179,21 +166,12 @@ test "an old journal with no rotation in it doesn't hold up the named one" {
   })
 }
 
-type Opening = mode(Int) | owner | link
-
 test "a named journal that others can use is refused, however it's spelled" {
   with_services(() => {
     write_file("map.json", map_with(each("state", "state/", "./state/.")))
     on_host(() => io.make_private_folders("state"))
-    match each(Opening.mode(each(0o750, 0o702)), :owner, :link) {
-      :mode(mode) => set_mode("state", mode)
-      :owner => on_host(() => file_details.chown("state", 4321, none))
-      :link => {
-        on_host(() => io.rename("state", "elsewhere"))
-        link("state", "elsewhere")
-      }
-    }
-
+    opening = each(Opening.mode(each(0o750, 0o702)), :owner, :link)
+    on_host(() => open_to_others("state", opening))
     result = run_command(each(rotate_billing, status))
     expect result.exit_code == 1 and result.stdout == ""
     expect result.stderr.ends_with("/here/state has to be a folder that only this user can open\n")

@@ -2,7 +2,7 @@
 import io
 import server/scenarios { CommandResult, remove_file, run_command, write_file }
 import ./helpers { entry, map_of }
-import ./machine { set_mode, text_of }
+import ./host { set_mode, text_of, write_private }
 import ./main
 
 with scenarios
@@ -12,23 +12,18 @@ const rotate_billing = "rotate map.json billing"
 // The token "mail" shares web's file, and "audit" shares nothing with billing.
 fn with_tokens(scene: fn()) {
   scenarios.run(main.main, autostart: false, other_programs: name => reload_check(name), () => {
-    put("map.json", map_of([
+    write_private("map.json", map_of([
       entry("billing", "web:TOKEN", "api"),
       entry("mail", "web:MAIL", "smtp"),
       entry("audit", "auditor:AUDIT", "log"),
     ]))
-    put("web", "TOKEN=old-secret\nMAIL=mail-secret\n")
-    put("api", "old-secret\nstray-secret\n")
-    put("smtp", "")
-    put("auditor", "AUDIT=audit-secret\n")
-    put("log", "log-secret\n")
+    write_private("web", "TOKEN=old-secret\nMAIL=mail-secret\n")
+    write_private("api", "old-secret\nstray-secret\n")
+    write_private("smtp", "")
+    write_private("auditor", "AUDIT=audit-secret\n")
+    write_private("log", "log-secret\n")
     scene()
   })
-}
-
-fn put(name: Str, contents: Str) {
-  write_file(name, contents)
-  set_mode(name, 0o600)
 }
 
 // `reload NAME` fails once NAME.script is there, after it has followed that file's lines.
@@ -89,7 +84,7 @@ test "an old token is hidden when no settings file has it any longer" {
 
 test "so is one that only another name's unfinished rotation has" {
   with_tokens(() => {
-    put("log", "audit-secret\n")
+    write_private("log", "audit-secret\n")
     _ = details("log", "pass\necho no good", "rotate map.json audit")
     expect not (text_of("log") + text_of("auditor")).contains("audit-secret")
     expect details("api", "echo audit-secret") == "  | ############\n"
@@ -105,7 +100,7 @@ test "the map's other tokens are hidden, even those that share nothing with this
 
 test "tokens are hidden though the check takes them out of the files, or puts others in" {
   with_tokens(() => {
-    put("backup", "backup-secret\n")
+    write_private("backup", "backup-secret\n")
     expect details("api", "cat web\nrm web\necho stray-secret\nmv backup api\ncat api")
       == "  | TOKEN=##########\n  | MAIL=###########\n  | ############\n  | #############\n"
   })
@@ -113,8 +108,8 @@ test "tokens are hidden though the check takes them out of the files, or puts ot
 
 test "so are those of a map that the check puts in place" {
   with_tokens(() => {
-    put("next.json", map_of([entry("jobs", "cron", "api")]))
-    put("cron", "jobs-secret\n")
+    write_private("next.json", map_of([entry("jobs", "cron", "api")]))
+    write_private("cron", "jobs-secret\n")
     expect details("api", "mv next.json map.json\ncat cron\ncat log")
       == "  | ###########\n  | ##########\n"
   })
@@ -130,7 +125,10 @@ test "another token's file may be missing, or refused for its mode" {
 
 test "every word of a file that can't be parsed is hidden, but for its comments" {
   with_tokens(() => {
-    put("auditor", "# no good\nAUDIT=first-secret;\nAUDIT='a+b/c==' \"key\":other-secret\n")
+    write_private(
+      "auditor",
+      "# no good\nAUDIT=first-secret;\nAUDIT='a+b/c==' \"key\":other-secret\n",
+    )
     expect details("api", "echo no good first-secret a+b/c== other-secret")
       == "  | no good ############ #####== ############\n"
   })

@@ -4,12 +4,12 @@ import io
 import sim
 import tasks
 import server/scenarios {
-  CommandResult, kill, main_host, power_loss, read_file, remove_file, run_command, start_command,
-  wait, write_file,
+  CommandResult, kill, power_loss, read_file, remove_file, run_command, start_command, wait,
+  write_file,
 }
+import ./host { on_host, text_of, whole_disk }
 import ./machine {
-  everyone_is_accepted, expect_rotated, expect_undone, first_files, stop_at, text_of, whole_disk,
-  with_services,
+  everyone_is_accepted, expect_rotated, expect_undone, first_files, stop_at, with_services,
 }
 
 with scenarios
@@ -28,15 +28,11 @@ fn expect_no_token(result: CommandResult) {
 
 // No file that has a token in it may be open to everyone, whether it's finished or not.
 fn expect_private_files() {
-  main_host().run_function(() => {
-    {
-      for found in io.walk(".", _ => true) {
-        if found.stat.kind is not :file or found.stat.size == 0 { continue }
-        if found.name == "map.json" or found.name.contains(".loaded") { continue }
-        expect file_details.metadata(found.path, false)?.mode is some(0o600 | 0o640)
-      }
-    } catch e {
-      panic("{e}")
+  on_host(() => {
+    for found in io.walk(".", _ => true) {
+      if found.stat.kind is not :file or found.stat.size == 0 { continue }
+      if found.name == "map.json" or found.name.contains(".loaded") { continue }
+      expect file_details.metadata(found.path, false)?.mode is some(0o600 | 0o640)
     }
   })
 }
@@ -45,9 +41,8 @@ fn expect_private_files() {
 // flags.
 fn leftovers() -> List<Text> {
   known = ["map.json", "map.json.rotations/billing"]
-  main_host().run_function(() => {
-    entries = io.walk(".", _ => true) catch e { panic("{e}") }
-    entries.filter_map(found => {
+  on_host(() => {
+    io.walk(".", _ => true).filter_map(found => {
       service = found.name.trim_suffix(".loaded").trim_suffix(".broken").trim_suffix(".stuck")
       is_known = known.has(found.name) or first_files.any(((name, _)) => name == service)
       if found.stat.kind is :folder or is_known { none } else { "{found.name}" }

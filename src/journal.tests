@@ -1,5 +1,6 @@
 import server/scenarios { main_host }
 import ./helpers { one_token, tokens }
+import ./host { Opening, open_to_others }
 
 with scenarios
 
@@ -115,20 +116,11 @@ test "a named journal isn't opened while a rotation has the one beside the map" 
   })
 }
 
-type Opening = mode(Int) | owner | link
-
 test "a folder that others can use is refused" {
   on_machine(map => {
     _ = open_to_edit(map)
-    match each(Opening.mode(each(0o770, 0o740, 0o720, 0o710, 0o704, 0o702, 0o701)), :owner, :link) {
-      :mode(mode) => file_details.chmod("map.json.rotations", mode)
-      :owner => file_details.chown("map.json.rotations", 4321, none)
-      :link => {
-        io.rename("map.json.rotations", "elsewhere")
-        file_details.make_symlink("elsewhere", "map.json.rotations")
-      }
-    }
-
+    mode = each(0o770, 0o740, 0o720, 0o710, 0o704, 0o702, 0o701)
+    open_to_others("map.json.rotations", each(Opening.mode(mode), :owner, :link))
     refusal = Problem {
       message: "map.json.rotations has to be a folder that only this user can open",
     }

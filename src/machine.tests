@@ -1,9 +1,9 @@
 // A simulated machine with four services, for the tests that run the real main.
-import file_details
 import io
 import tasks
-import server/scenarios { main_host, read_file, remove_file, run_command, write_file }
+import server/scenarios { read_file, remove_file, run_command, write_file }
 import ./helpers { entry, map_of }
+import ./host { set_mode, text_of }
 import ./main
 
 // web and cron call api and db with the token "billing". api's list also has the token "audit",
@@ -32,15 +32,6 @@ pub fn with_services(scene: fn()) {
   })
 }
 
-pub fn set_mode(name: Str, mode: Int) {
-  here: Path = "."
-  path = here.inside(name) else panic("{name} isn't on the machine")
-  main_host().run_function(() => {
-    file_details.chmod(path, mode) catch e { panic("{e}") }
-    io.sync(path) catch e { panic("{e}") }
-  })
-}
-
 // Stands in for `reload NAME`. NAME.loaded is what the running service has in its memory. The check
 // fails while there's a file NAME.broken, and hangs while there's a NAME.stuck.
 //
@@ -63,8 +54,6 @@ fn reload_check(program: Str) -> u8 {
     1
   }
 }
-
-pub fn text_of(name: Str) -> Text { read_file(name) else panic("{name} is missing") }
 
 // Whether api and db list the tokens of web and cron, and api the auditor's, in both their files
 // and their memories. It doesn't use the program's own parser.
@@ -124,14 +113,4 @@ pub fn stop_at(service: Str, command: Str) {
   expect result.exit_code == 1
   expect result.stderr.ends_with("its reload check exited with 7\n{shown_output(service)}")
   remove_file("{service}.broken")
-}
-
-// Every name on the machine, with each file's contents.
-pub fn whole_disk() -> List<(Text, Text?)> {
-  names = main_host().run_function(() => {
-    entries = io.walk(".", _ => true) catch e { panic("{e}") }
-    entries.map(found => "{found.name}")
-  })
-
-  names.map(name => (name, read_file(name)))
 }

@@ -1,8 +1,7 @@
 import server/scenarios { CommandResult, read_file, remove_file, run_command, write_file }
 import ./helpers { entry, map_of }
-import ./machine {
-  everyone_is_accepted, expect_rotated, first_files, shown_output, text_of, with_services,
-}
+import ./host { text_of, write_private }
+import ./machine { everyone_is_accepted, expect_rotated, first_files, shown_output, with_services }
 
 with scenarios
 
@@ -134,8 +133,7 @@ test "a name that isn't in the map isn't repeated, in case it's a token" {
 
 test "one file may present and accept a token, and two services may share a file" {
   with_services(() => {
-    write_file("peer", "MINE=old-secret\nTHEIRS=old-secret\n")
-    machine.set_mode("peer", 0o600)
+    write_private("peer", "MINE=old-secret\nTHEIRS=old-secret\n")
     write_file("map.json", map_of([
       entry("billing", "web:TOKEN cron peer:MINE cron", "api:TOKENS db peer:THEIRS db"),
     ]))

@@ -4,8 +4,9 @@ import server/scenarios {
   CommandResult, main_host, remove_file, run_command, start_command, wait, write_file,
 }
 import ./helpers { entry, map_of, one_token }
+import ./host { link, on_host, set_mode, text_of, write_private }
+import ./machine { stop_at, with_services }
 import ./survey
-import ./machine { set_mode, stop_at, with_services }
 
 with scenarios
 
@@ -39,8 +40,7 @@ test "a file that can't be used is named, and doesn't hide the other tokens" {
   with_services(() => {
     remove_file("db")
     expect_problem("db: no such file or folder")
-    write_file("db", "TOKENS=old-secret\n")
-    set_mode("db", 0o600)
+    write_private("db", "TOKENS=old-secret\n")
     expect_problem(`db: a line is neither a token nor a comment (does the map need a "key"?)`)
   })
 }
@@ -65,8 +65,7 @@ test "a file that every user may read or write is refused" {
 
 test "a file with a second hard link is refused" {
   with_services(() => {
-    main_host()
-      .run_function(() => file_details.make_hard_link("db", "db2") catch e { panic("{e}") })
+    on_host(() => file_details.make_hard_link("db", "db2"))
     expect_problem("db: it has another hard link, which a save would leave with the old token")
   })
 }
@@ -107,7 +106,7 @@ fn expect_unfinished(phase: Str) {
 test "status doesn't offer an undo that would be refused" {
   with_services(() => {
     stop_at("cron", "rotate map.json billing")
-    (name, contents) = each(("db", machine.text_of("cron")), ("cron", "stray-secret\n"))
+    (name, contents) = each(("db", text_of("cron")), ("cron", "stray-secret\n"))
     write_file(name, contents)
     result = run_command("status map.json")
     expect result.exit_code == 1 and result.stdout.contains("billing: a rotation stopped at")
@@ -145,7 +144,7 @@ test "status notices a rotation whose token has been renamed" {
   with_services(() => {
     write_file("cron.broken", "")
     expect run_command("rotate map.json billing").exit_code == 1
-    write_file("map.json", machine.text_of("map.json").replace("billing", "pay"))
+    write_file("map.json", text_of("map.json").replace("billing", "pay"))
     result = run_command("status map.json")
     expect result.exit_code == 1
     expect result.stdout.ends_with(
@@ -156,13 +155,9 @@ test "status notices a rotation whose token has been renamed" {
 
 test "a path that leads to no file only holds up its own token" {
   with_services(() => {
-    main_host()
-      .run_function(() => file_details.make_symlink("loop", "loop") catch e { panic("{e}") })
+    link("loop", "loop")
     path = each("gone", "gone/db", "db/db", "loop", "loop/db", "x".repeat(5000), `a\u0000b`)
-    write_file(
-      "map.json",
-      machine.text_of("map.json").replace(`"file": "db"`, "\"file\": \"{path}\""),
-    )
+    write_file("map.json", text_of("map.json").replace(`"file": "db"`, "\"file\": \"{path}\""))
     result = run_command("status map.json")
     expect result.exit_code == 1 and result.stdout == "audit: every caller is accepted\n"
     expect run_command("rotate map.json audit").exit_code == 0
@@ -171,7 +166,7 @@ test "a path that leads to no file only holds up its own token" {
 
 test "a name from the map can't add a line or a color to an error" {
   with_services(() => {
-    write_file("map.json", machine.text_of("map.json").replace(`"db"`, `"d\n\u001b[31mb"`))
+    write_file("map.json", text_of("map.json").replace(`"db"`, `"d\n\u001b[31mb"`))
     expect run_command("status map.json").stderr
       == "retoken: billing: d\u{fffd}\u{fffd}[31mb: no such file or folder\n"
   })
@@ -202,8 +197,8 @@ fn put(name: Str, contents: Contents) {
     :garbled => "a b\n"
   }
 
-  write_file(name, text)
-  set_mode(name, if contents is :open_to_all { 0o644 } else { 0o600 })
+  write_private(name, text)
+  if contents is :open_to_all { set_mode(name, 0o644) }
 }
 
 fn put_map(tokens: [DrawnToken], lists: [Contents; 3]) {

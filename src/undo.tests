@@ -2,7 +2,8 @@ import server/scenarios {
   CommandResult, read_file, remove_file, run_command, start_command, wait, write_file,
 }
 import ./helpers { entry, map_of }
-import ./machine { expect_undone, shown_output, stop_at, text_of, whole_disk, with_services }
+import ./host { text_of, whole_disk }
+import ./machine { expect_undone, shown_output, stop_at, with_services }
 
 with scenarios
 
