@@ -2,13 +2,11 @@
 import file_details
 import io
 import server/scenarios { CommandResult, read_file, remove_file, run_command }
-import ./helpers
+import ./helpers { entry_of, map_of, rotate_billing, service_json, undo_billing }
 import ./host { set_mode, text_of, whole_disk, write_private }
 import ./main
 
 with scenarios
-
-const rotate_billing = "rotate map.json billing"
 
 fn with_files(files: [(Str, Str)], scene: fn()) {
   scenarios.run(main.main, autostart: false, other_programs: name => stand_in(name), () => {
@@ -50,19 +48,9 @@ fn stand_in(program: Str) -> u8 {
   }
 }
 
-fn service(file: Str, key: Str?, reload: Str = "true") -> Text {
-  words = reload.words().map(word => "\"{word}\"").join(", ")
-  key_member = if key is some(name) { "\"key\": \"{name}\", " } else { "" }
-  "\{\"file\": \"{file}\", {key_member}\"reload\": [{words}]}"
-}
-
-fn billing(callers: Str, receivers: Str) -> Text {
-  "\"tokens\": \{\"billing\": \{\"callers\": [{callers}], \"receivers\": [{receivers}]}}"
-}
-
 fn simple_map(web_check: Str = "true", api_check: Str = "true") -> Text {
-  web = service("web.env", "BILLING_TOKEN", web_check)
-  "\{{billing(web, service("api.env", "ACCEPTED", api_check))}}\n"
+  web = service_json("web.env:BILLING_TOKEN", web_check)
+  map_of([entry_of("billing", [web], [service_json("api.env:ACCEPTED", api_check)])])
 }
 
 const first_list = "ACCEPTED=someone-else,first-token\n"
@@ -168,11 +156,10 @@ test "a rotation stops if its map is opened to every user" {
 // Three callers with a token each. The one with this key fails its check until web is up.
 fn with_three_tokens(waiting: Str, scene: fn()) {
   callers = ["A", "B", "C"].map(key => {
-    service("web.env", key, if key == waiting { "test -e web-is-up" } else { "true" })
+    service_json("web.env:{key}", if key == waiting { "test -e web-is-up" } else { "true" })
   })
 
-  tokens = billing(callers.join(", "), service("api.env", "ACCEPTED"))
-  map = "\{\"journal\": \"state\", {tokens}}\n"
+  map = map_of([entry_of("billing", callers, [service_json("api.env:ACCEPTED")])], journal: "state")
   (api, web) = ("ACCEPTED=one,two,three\n", "A=one\nB=two\nC=three\n")
   with_files([("map.json", map), ("api.env", api), ("web.env", web)], scene)
 }
@@ -214,8 +201,6 @@ test "a restart withdraws every old token, though no caller's file has it any lo
   })
 }
 
-const undo_billing = "undo map.json billing"
-
 fn expect_failure(command: Str, stdout: Str, error_has: Str) {
   result = run_command(command)
   expect result.exit_code == 1 and result.stdout == stdout and result.stderr.contains(error_has)
@@ -223,9 +208,9 @@ fn expect_failure(command: Str, stdout: Str, error_has: Str) {
 
 test "an undo that stops and is resumed gives three callers their own tokens back" {
   callers = [
-    service("a.env", "TOKEN"),
-    service("b.token", none, "grep -qx up b.state"),
-    service("c.env", "TOKEN", "grep -qx TOKEN=three c.env"),
+    service_json("a.env:TOKEN"),
+    service_json("b.token", "grep -qx up b.state"),
+    service_json("c.env:TOKEN", "grep -qx TOKEN=three c.env"),
   ]
 
   files: List<(Str, Str)> = [
@@ -236,7 +221,7 @@ test "an undo that stops and is resumed gives three callers their own tokens bac
   ]
 
   with_files(files, () => {
-    map = "\{{billing(callers.join(", "), service("api.env", "ACCEPTED"))}}\n"
+    map = map_of([entry_of("billing", callers, [service_json("api.env:ACCEPTED")])])
     write_private("map.json", map)
     write_private("b.state", "up\n")
     switched =
@@ -283,8 +268,9 @@ const new_token = "5f0c9a7e3b1d48c6a2e97f04d8b3165ce7a90b42f6d1c83570e4a9b2c6d8f
 
 // An earlier version left a rotation, which has added its token to api.env.
 fn with_earlier_rotation(api_check: Str, web_token: Str, db_token: Str, scene: fn()) {
-  receivers = "{service("api.env", "ACCEPTED", api_check)}, {service("db.tokens", none)}"
-  with_map("\{{billing(service("web.env", "BILLING_TOKEN"), receivers)}}\n", () => {
+  web = service_json("web.env:BILLING_TOKEN")
+  receivers = [service_json("api.env:ACCEPTED", api_check), service_json("db.tokens")]
+  with_map(map_of([entry_of("billing", [web], receivers)]), () => {
     write_private(
       "map.json.rotations/billing",
       "\{\"old_tokens\":[\"first-token\"],\"new_token\":\"{new_token}\"}",

@@ -3,13 +3,11 @@
 import io
 import tasks
 import server/scenarios { kill, main_host, start_command, wait, write_file }
-import ./helpers { entry, map_of }
+import ./helpers { entry, map_of, rotate_billing, undo_billing }
 import ./host { link, set_mode, write_private }
 import ./main
 
 with scenarios
-
-const rotate_billing = "rotate map.json billing"
 
 // Each service's file is a link. web2 and api2 are second services that use web's and api's, and
 // late and spare are only there if a test adds them.
@@ -290,8 +288,6 @@ test "however a stopped rotation's callers are regrouped, they stay accepted and
     finish()
   })
 }
-
-const undo_billing = "undo map.json billing"
 
 // By then every caller's file has the new token, and so an undo takes all its steps.
 const last_switch = 6

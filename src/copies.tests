@@ -3,30 +3,16 @@ import io
 import sim
 import tasks
 import server/scenarios {
-  CommandResult, kill, power_loss, read_file, remove_file, run_command, start_command, wait,
-  write_file,
+  CommandResult, power_loss, read_file, remove_file, run_command, start_command, wait, write_file,
 }
-import ./helpers { entry, map_of }
+import ./helpers { rotate_billing }
 import ./host { Opening, link, on_host, open_to_others, set_mode, text_of, whole_disk }
-import ./machine { everyone_is_accepted, expect_rotated, shown_output, with_services }
+import ./machine {
+  everyone_is_accepted, expect_rotated, kill_at, map_with, most_operations, shown_output,
+  with_services,
+}
 
 with scenarios
-
-const rotate_billing = "rotate map.json billing"
-const status = "status map.json"
-
-// More than a whole rotation makes, which "a kill at any file operation" checks.
-const most_operations = 550
-
-// The machine's map, with this journal.
-fn map_with(journal: Str?) -> Text {
-  map = map_of([
-    entry("billing", "web:TOKEN cron", "api:TOKENS db"),
-    entry("audit", "auditor", "api:TOKENS"),
-  ])
-
-  if journal is some(folder) { "\{\"journal\": \"{folder}\", {map.trim_prefix("\{")}" } else { map }
-}
 
 // Leaves billing's rotation unfinished, with every caller switched.
 fn stop_after_switch() {
@@ -42,9 +28,8 @@ test "after a kill at any file operation and a power cut, a new copy of the map 
     map = map_with("var/lib/state")
     write_file("map.json", map)
     operation = each(1..=most_operations)
-    (_, killed) =
-      sim.pause_at_file_operation(operation, 1m, () => run_command(rotate_billing), _ => kill())
-    if operation == most_operations { expect killed is none }
+    was_killed = kill_at(operation, rotate_billing)
+    if operation == most_operations { expect not was_killed }
 
     // The restart builds on whatever the first run left unsynced.
     stop_after_switch()
@@ -52,10 +37,10 @@ test "after a kill at any file operation and a power cut, a new copy of the map 
     power_loss()
     write_file("next.json", map)
     link("map.json", "next.json")
-    expect run_command(status).exit_code == 1
+    expect run_command("status map.json").exit_code == 1
     expect run_command(rotate_billing).exit_code == 0
     expect expect_rotated() == token
-    expect run_command(status).exit_code == 0
+    expect run_command("status map.json").exit_code == 0
     expect whole_disk().all(((name, _)) => not name.contains(".rotations"))
   })
 }
@@ -117,7 +102,7 @@ test "another journal isn't used while the one beside the map has a rotation" {
     if each(true, false) { stop_after_switch() } else { _ = start_slow_rotation() }
     write_file("map.json", map_with("state"))
     before = whole_disk()
-    result = run_command(each(rotate_billing, "rotate map.json audit", status))
+    result = run_command(each(rotate_billing, "rotate map.json audit", "status map.json"))
     expect result.exit_code == 1 and result.stdout == ""
     expect result.stderr.contains("/here/map.json.rotations holds an unfinished rotation")
     expect whole_disk() == before
@@ -139,7 +124,7 @@ test "a journal that's named as a rotation begins locks nobody out, and doesn't 
       },
     )
 
-    expect everyone_is_accepted() and run_command(status).exit_code == 1
+    expect everyone_is_accepted() and run_command("status map.json").exit_code == 1
   })
 }
 
@@ -160,7 +145,7 @@ test "an old journal with no rotation in it doesn't hold up the named one" {
     set_mode("map.json.rotations", each(0o700, 0o755))
     write_file("map.json", map_with("state"))
     before = whole_disk()
-    expect run_command(status).exit_code == 0 and whole_disk() == before
+    expect run_command("status map.json").exit_code == 0 and whole_disk() == before
     stop_after_switch()
     expect read_file("state/billing") is not none
   })
@@ -172,7 +157,7 @@ test "a named journal that others can use is refused, however it's spelled" {
     on_host(() => io.make_private_folders("state"))
     opening = each(Opening.mode(each(0o750, 0o702)), :owner, :link)
     on_host(() => open_to_others("state", opening))
-    result = run_command(each(rotate_billing, status))
+    result = run_command(each(rotate_billing, "status map.json"))
     expect result.exit_code == 1 and result.stdout == ""
     expect result.stderr.ends_with("/here/state has to be a folder that only this user can open\n")
   })
@@ -181,7 +166,7 @@ test "a named journal that others can use is refused, however it's spelled" {
 test "an empty journal is a bad map" {
   with_services(() => {
     write_file("map.json", map_with(""))
-    expect run_command(each(rotate_billing, status))
+    expect run_command(each(rotate_billing, "status map.json"))
       == CommandResult { exit_code: 2, stderr: "retoken: map.json: journal: can't be empty\n" }
   })
 }

@@ -1,13 +1,11 @@
 // Checks that print tokens, on the simulated machine.
 import io
 import server/scenarios { CommandResult, remove_file, run_command, write_file }
-import ./helpers { entry, map_of }
+import ./helpers { entry, map_of, rotate_billing, undo_billing }
 import ./host { set_mode, text_of, write_private }
 import ./main
 
 with scenarios
-
-const rotate_billing = "rotate map.json billing"
 
 // The token "mail" shares web's file, and "audit" shares nothing with billing.
 fn with_tokens(scene: fn()) {
@@ -69,8 +67,7 @@ test "the old token, the new one and a list's others are hidden, in a rotation a
     expect details("api", "cat api\necho no good")
       == "  | ##########\n  | ############\n  | {hidden_new}\n  | no good\n"
     new_token = text_of("api").lines()[2]
-    expect details("api", "echo dropped {new_token}", "undo map.json billing")
-      == "  | dropped {hidden_new}\n"
+    expect details("api", "echo dropped {new_token}", undo_billing) == "  | dropped {hidden_new}\n"
   })
 }
 

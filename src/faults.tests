@@ -4,20 +4,16 @@ import io
 import sim
 import tasks
 import server/scenarios {
-  CommandResult, kill, power_loss, read_file, remove_file, run_command, start_command, wait,
-  write_file,
+  CommandResult, power_loss, read_file, remove_file, run_command, start_command, wait, write_file,
 }
+import ./helpers { rotate_billing, undo_billing }
 import ./host { on_host, text_of, whole_disk }
 import ./machine {
-  everyone_is_accepted, expect_rotated, expect_undone, first_files, stop_at, with_services,
+  added_token, everyone_is_accepted, expect_rotated, expect_undone, first_files, kill_at,
+  most_operations, stop_at, with_services,
 }
 
 with scenarios
-
-const rotate_billing = "rotate map.json billing"
-
-// More than a whole rotation makes, which "a kill at any file operation" checks.
-const most_operations = 500
 
 fn expect_no_token(result: CommandResult) {
   printed = result.stdout + result.stderr
@@ -77,9 +73,8 @@ test "a kill at any file operation, and then a power cut in the restart, locks n
   set_time_limit(300s)
   with_services(() => {
     operation = each(1..=most_operations)
-    (_, killed) =
-      sim.pause_at_file_operation(operation, 1m, () => run_command(rotate_billing), _ => kill())
-    if operation == most_operations { expect killed is none }
+    was_killed = kill_at(operation, rotate_billing)
+    if operation == most_operations { expect not was_killed }
     expect everyone_is_accepted()
     expect_private_files()
 
@@ -92,19 +87,11 @@ test "a kill at any file operation, and then a power cut in the restart, locks n
   })
 }
 
-// The new token, once the first step has put it in api's list.
-fn added_token() -> Text? {
-  text_of("api")
-    .split_in(ascii_set(",\""))
-    .first_where(word => word.size == 64)
-    .map(word => "{word}")
-}
-
 test "after a kill at any file operation, a restart keeps the token and removes the temporary" {
   set_time_limit(300s)
   with_services(() => {
     operation = each(1..=most_operations)
-    _ = sim.pause_at_file_operation(operation, 1m, () => run_command(rotate_billing), _ => kill())
+    _ = kill_at(operation, rotate_billing)
     added = added_token()
     was_unfinished = text_of("db").contains("old-secret")
     token = finish()
@@ -119,7 +106,7 @@ test "a temporary that has both live tokens is private, and is gone after the re
   with_services(() => {
     // Each run is killed one operation later than the last, until one dies before a rename.
     for operation in 1..=most_operations {
-      _ = sim.pause_at_file_operation(operation, 1m, () => run_command(rotate_billing), _ => kill())
+      _ = kill_at(operation, rotate_billing)
       if leftovers().any(name => name.starts_with(".db") and text_of(name).size > 64) { break }
     }
 
@@ -134,7 +121,7 @@ test "a killed save's temporary is removed even if its edit has been made by han
   with_services(() => {
     // Each run is killed one operation later than the last, until cron's new token is in one.
     for operation in 1..=most_operations {
-      _ = sim.pause_at_file_operation(operation, 1m, () => run_command(rotate_billing), _ => kill())
+      _ = kill_at(operation, rotate_billing)
       if leftovers().any(name => name.starts_with(".cron") and text_of(name).size > 64) { break }
     }
 
@@ -257,8 +244,6 @@ test "status raises no false alarm if a map's first rotation overtakes it" {
   })
 }
 
-const undo_billing = "undo map.json billing"
-
 // More than a whole undo makes, which "a kill at any of an undo's file operations" checks.
 const most_undo_operations = 400
 
@@ -294,9 +279,8 @@ test "after a kill at any of an undo's file operations, rotate is refused if any
     stop_at("cron", rotate_billing)
     before = first_files.map(((name, _)) => text_of(name))
     operation = each(1..=most_undo_operations)
-    (_, killed) =
-      sim.pause_at_file_operation(operation, 1m, () => run_command(undo_billing), _ => kill())
-    if operation == most_undo_operations { expect killed is none }
+    was_killed = kill_at(operation, undo_billing)
+    if operation == most_undo_operations { expect not was_killed }
     expect_private_files()
     has_begun = first_files.map(((name, _)) => text_of(name)) != before
     if each(false, true) { power_loss() }
@@ -319,7 +303,7 @@ test "a rotation that's killed at any file operation is undone, unless it has be
   set_time_limit(300s)
   with_services(() => {
     operation = each(1..=most_operations)
-    _ = sim.pause_at_file_operation(operation, 1m, () => run_command(rotate_billing), _ => kill())
+    _ = kill_at(operation, rotate_billing)
 
     // It may be in doubt, but only once every caller has reloaded with the new token.
     is_in_doubt = read_file("map.json.rotations/billing") is some(entry)
@@ -363,7 +347,7 @@ test "wherever a rotation is killed after a withdrawal, it's never undone" {
   set_time_limit(300s)
   with_services(() => {
     operation = each(1..=most_operations)
-    _ = sim.pause_at_file_operation(operation, 1m, () => run_command(rotate_billing), _ => kill())
+    _ = kill_at(operation, rotate_billing)
     expect_no_undo_after_a_withdrawal()
   })
 }

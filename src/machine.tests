@@ -1,7 +1,8 @@
 // A simulated machine with four services, for the tests that run the real main.
 import io
+import sim
 import tasks
-import server/scenarios { read_file, remove_file, run_command, write_file }
+import server/scenarios { kill, read_file, remove_file, run_command, write_file }
 import ./helpers { entry, map_of }
 import ./host { set_mode, text_of }
 import ./main
@@ -16,12 +17,15 @@ pub const first_files: List<(Text, Text)> = [
   ("db", "old-secret\n"),
 ]
 
+// The machine's map, with this journal.
+pub fn map_with(journal: Str?) -> Text {
+  billing = entry("billing", "web:TOKEN cron", "api:TOKENS db")
+  map_of([billing, entry("audit", "auditor", "api:TOKENS")], journal)
+}
+
 pub fn with_services(scene: fn()) {
   scenarios.run(main.main, autostart: false, other_programs: name => reload_check(name), () => {
-    write_file("map.json", map_of([
-      entry("billing", "web:TOKEN cron", "api:TOKENS db"),
-      entry("audit", "auditor", "api:TOKENS"),
-    ]))
+    write_file("map.json", map_with(journal: none))
     for (name, contents) in first_files {
       write_file(name, contents)
       write_file("{name}.loaded", contents)
@@ -30,6 +34,15 @@ pub fn with_services(scene: fn()) {
 
     scene()
   })
+}
+
+// cron begins with a token of its own.
+pub fn give_cron_its_own_token() {
+  for side in ["", ".loaded"] {
+    write_file("cron{side}", "second\n")
+    write_file("db{side}", "second\nold-secret\n")
+    write_file("api{side}", text_of("api{side}").replace("stray", "second,stray"))
+  }
 }
 
 // Stands in for `reload NAME`. NAME.loaded is what the running service has in its memory. The check
@@ -67,6 +80,14 @@ pub fn everyone_is_accepted() -> Bool {
     [web, cron, auditor].all(token => api.split(',').has(token))
       and [web, cron].all(token => db.words().has(token))
   }))
+}
+
+// The new token, once the first step has put it in api's list.
+pub fn added_token() -> Text? {
+  text_of("api")
+    .split_in(ascii_set(",\""))
+    .first_where(word => word.size == 64)
+    .map(word => "{word}")
 }
 
 // Expects every file and service to have just the new billing token, and returns it.
@@ -113,4 +134,13 @@ pub fn stop_at(service: Str, command: Str) {
   expect result.exit_code == 1
   expect result.stderr.ends_with("its reload check exited with 7\n{shown_output(service)}")
   remove_file("{service}.broken")
+}
+
+// More file operations than a whole rotation makes, which "a kill at any file operation" checks.
+pub const most_operations = 500
+
+// Kills the command at the file operation with this number. Returns false if it ended before that.
+pub fn kill_at(operation: Int, command: Str) -> Bool {
+  (_, killed) = sim.pause_at_file_operation(operation, 1m, () => run_command(command), _ => kill())
+  killed is not none
 }

@@ -1,11 +1,12 @@
 import server/scenarios { CommandResult, read_file, remove_file, run_command, write_file }
-import ./helpers { entry, map_of }
+import ./helpers { entry, map_of, rotate_billing }
 import ./host { text_of, write_private }
-import ./machine { everyone_is_accepted, expect_rotated, first_files, shown_output, with_services }
+import ./machine {
+  added_token, everyone_is_accepted, expect_rotated, first_files, give_cron_its_own_token,
+  shown_output, with_services,
+}
 
 with scenarios
-
-const rotate_billing = "rotate map.json billing"
 
 test "a rotation adds, switches and withdraws, with a reload after each save" {
   with_services(() => {
@@ -111,12 +112,7 @@ test "a stopped rotation doesn't hold up another token that shares its list" {
 
 test "callers that had different tokens end with the same one, and both old ones go" {
   with_services(() => {
-    for side in ["", ".loaded"] {
-      write_file("cron{side}", "second\n")
-      write_file("db{side}", "second\nold-secret\n")
-      write_file("api{side}", text_of("api{side}").replace("stray", "second,stray"))
-    }
-
+    give_cron_its_own_token()
     expect run_command(rotate_billing).exit_code == 0
     _ = expect_rotated()
   })
@@ -148,8 +144,7 @@ test "a rotation that an earlier version left is finished" {
     write_file("api.broken", "")
     expect run_command(rotate_billing).exit_code == 1
     remove_file("api.broken")
-    token = text_of("api").split_in(ascii_set(",\"")).first_where(word => word.size == 64)
-      else panic("no token was added")
+    token = added_token() else panic("no token was added")
     write_file(
       "map.json.rotations/billing",
       "\{\"old_tokens\":[\"old-secret\"],\"new_token\":\"{token}\"}",

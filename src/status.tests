@@ -3,7 +3,7 @@ import sim
 import server/scenarios {
   CommandResult, main_host, remove_file, run_command, start_command, wait, write_file,
 }
-import ./helpers { entry, map_of, one_token }
+import ./helpers { entry, map_of, one_token, rotate_billing, undo_billing }
 import ./host { link, on_host, set_mode, text_of, write_private }
 import ./machine { stop_at, with_services }
 import ./survey
@@ -80,7 +80,7 @@ test "a map that can't be read exits with 2" {
 test "status finds the phase from the files, whatever the last run got to" {
   with_services(() => {
     write_file("cron.broken", "")
-    expect run_command("rotate map.json billing").exit_code == 1
+    expect run_command(rotate_billing).exit_code == 1
     expect_unfinished("phase 3 of 3, withdrawing the old token")
     write_file("cron", "old-secret\n")
     expect_unfinished("phase 2 of 3, switching the callers")
@@ -105,7 +105,7 @@ fn expect_unfinished(phase: Str) {
 
 test "status doesn't offer an undo that would be refused" {
   with_services(() => {
-    stop_at("cron", "rotate map.json billing")
+    stop_at("cron", rotate_billing)
     (name, contents) = each(("db", text_of("cron")), ("cron", "stray-secret\n"))
     write_file(name, contents)
     result = run_command("status map.json")
@@ -116,8 +116,8 @@ test "status doesn't offer an undo that would be refused" {
 
 test "status says that an undo stopped" {
   with_services(() => {
-    stop_at("cron", "rotate map.json billing")
-    stop_at(each("api", "cron"), "undo map.json billing")
+    stop_at("cron", rotate_billing)
+    stop_at(each("api", "cron"), undo_billing)
     expect run_command("status map.json") == CommandResult {
       exit_code: 1,
       stdout: """
@@ -133,7 +133,7 @@ test "status says that an undo stopped" {
 test "status doesn't report on files that a rotation is changing" {
   with_services(() => {
     write_file("web.stuck", "")
-    _ = start_command("rotate map.json billing")
+    _ = start_command(rotate_billing)
     wait(1m)
     expect run_command("status map.json")
       == CommandResult { exit_code: 1, stderr: "retoken: another retoken is using this map\n" }
@@ -143,7 +143,7 @@ test "status doesn't report on files that a rotation is changing" {
 test "status notices a rotation whose token has been renamed" {
   with_services(() => {
     write_file("cron.broken", "")
-    expect run_command("rotate map.json billing").exit_code == 1
+    expect run_command(rotate_billing).exit_code == 1
     write_file("map.json", text_of("map.json").replace("billing", "pay"))
     result = run_command("status map.json")
     expect result.exit_code == 1

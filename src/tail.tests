@@ -44,7 +44,7 @@ test "no part of a token shows, wherever the cut or a piece's end falls" {
     == ["  | {padding}{"#".repeat(200 - before)}..."]
 }
 
-// The ticket's rules, on the whole output at once.
+// README.md's rules for which lines are shown and how, on the whole output at once.
 fn slow_model(output: [u8]) -> List<Text> {
   var lines = List<Text>()
   for line in output.utf8_lossy().split('\n') {
@@ -124,7 +124,7 @@ fn Scrap.text(self) -> Text {
   }
 }
 
-// The ticket's rules for what's hidden, asked of each character of a line in turn.
+// README.md's rules for what's hidden, asked of each character of a line in turn.
 fn slow_hiding(line: Str) -> Text {
   chars = line.char_list().map(char => "{char}")
   var hidden = ""

@@ -1,14 +1,13 @@
 import server/scenarios {
   CommandResult, read_file, remove_file, run_command, start_command, wait, write_file,
 }
-import ./helpers { entry, map_of }
+import ./helpers { entry, map_of, rotate_billing, undo_billing }
 import ./host { text_of, whole_disk }
-import ./machine { expect_undone, shown_output, stop_at, with_services }
+import ./machine {
+  expect_undone, give_cron_its_own_token, map_with, shown_output, stop_at, with_services,
+}
 
 with scenarios
-
-const rotate_billing = "rotate map.json billing"
-const undo_billing = "undo map.json billing"
 
 test "an undo confirms, switches back and withdraws, with a reload at each step" {
   with_services(() => {
@@ -132,15 +131,6 @@ test "a rotation that stops in its last phase, before it has withdrawn anything,
   })
 }
 
-// cron begins with a token of its own.
-fn give_cron_its_own_token() {
-  for side in ["", ".loaded"] {
-    write_file("cron{side}", "second\n")
-    write_file("db{side}", "second\nold-secret\n")
-    write_file("api{side}", text_of("api{side}").replace("stray", "second,stray"))
-  }
-}
-
 test "each caller gets back its own token, after a restart and in a map that's been reordered" {
   with_services(() => {
     give_cron_its_own_token()
@@ -188,7 +178,7 @@ test "an unfinished undo holds up a renamed token and another journal, but not a
       "rotate map.json pay",
       "pay: the unfinished rotation of billing has the same tokens, so finish that first",
     )
-    write_file("map.json", "\{\"journal\": \"state\", {map.trim_prefix("\{")}")
+    write_file("map.json", map_with("state"))
     expect_refused(
       each(rotate_billing, undo_billing),
       "billing: /here/map.json.rotations holds an unfinished rotation, "
