@@ -1,4 +1,5 @@
-// The owner's cases, on a machine with web.env and api.env. Every file starts with mode 600.
+// The owner's cases, by subject. Most are on a machine with web.env and api.env, and every file
+// starts with mode 600.
 import file_details
 import io
 import server/scenarios { CommandResult, read_file, remove_file, run_command }
@@ -7,6 +8,10 @@ import ./host { set_mode, text_of, whole_disk, write_private }
 import ./main
 
 with scenarios
+
+const first_list = "ACCEPTED=someone-else,first-token\n"
+const added = "billing: api.env (ACCEPTED): new token added, and reloaded\n"
+const new_token = "5f0c9a7e3b1d48c6a2e97f04d8b3165ce7a90b42f6d1c83570e4a9b2c6d8f173"
 
 fn with_files(files: [(Str, Str)], scene: fn()) {
   scenarios.run(main.main, autostart: false, other_programs: name => stand_in(name), () => {
@@ -53,7 +58,17 @@ fn simple_map(web_check: Str = "true", api_check: Str = "true") -> Text {
   map_of([entry_of("billing", [web], [service_json("api.env:ACCEPTED", api_check)])])
 }
 
-const first_list = "ACCEPTED=someone-else,first-token\n"
+fn with_map(map: Str, scene: fn()) {
+  web = "BILLING_TOKEN=first-token\n"
+  with_files([("map.json", map), ("api.env", first_list), ("web.env", web)], scene)
+}
+
+fn expect_failure(command: Str, stdout: Str, error_has: Str) {
+  result = run_command(command)
+  expect result.exit_code == 1 and result.stdout == stdout and result.stderr.contains(error_has)
+}
+
+// Settings files
 
 test "a caller's file that sets its key again later in a line is refused" {
   web =
@@ -96,12 +111,30 @@ test "a section, a longer name, a comment or a use of the key doesn't set it aga
   })
 }
 
-const added = "billing: api.env (ACCEPTED): new token added, and reloaded\n"
+// The map
 
-fn with_map(map: Str, scene: fn()) {
-  web = "BILLING_TOKEN=first-token\n"
-  with_files([("map.json", map), ("api.env", first_list), ("web.env", web)], scene)
+const open_map = "map.json: every user may write /here/map.json (try chmod o-w)\n"
+
+test "a map that every user may write isn't obeyed" {
+  with_map(simple_map(), () => {
+    set_mode("map.json", 0o666)
+    expect run_command(each(rotate_billing, "status map.json"))
+      == CommandResult { exit_code: 2, stderr: "retoken: {open_map}" }
+    expect text_of("api.env") == first_list and read_file("checked") is none
+  })
 }
+
+test "a rotation stops if its map is opened to every user" {
+  with_map(simple_map(api_check: "chmod o+w map.json"), () => {
+    expect run_command(rotate_billing)
+      == CommandResult { exit_code: 1, stdout: added, stderr: "retoken: billing: {open_map}" }
+    expect text_of("web.env") == "BILLING_TOKEN=first-token\n"
+    expect run_command("status map.json")
+      == CommandResult { exit_code: 2, stderr: "retoken: {open_map}" }
+  })
+}
+
+// Restarts
 
 // Rotates until web's check fails, after its first switch.
 fn stop_at_web() {
@@ -129,27 +162,6 @@ test "a restart doesn't list its token again after the tokens were replaced by h
 
     remove_file("map.json.rotations/billing")
     expect run_command(rotate_billing).exit_code == 0
-  })
-}
-
-const open_map = "map.json: every user may write /here/map.json (try chmod o-w)\n"
-
-test "a map that every user may write isn't obeyed" {
-  with_map(simple_map(), () => {
-    set_mode("map.json", 0o666)
-    expect run_command(each(rotate_billing, "status map.json"))
-      == CommandResult { exit_code: 2, stderr: "retoken: {open_map}" }
-    expect text_of("api.env") == first_list and read_file("checked") is none
-  })
-}
-
-test "a rotation stops if its map is opened to every user" {
-  with_map(simple_map(api_check: "chmod o+w map.json"), () => {
-    expect run_command(rotate_billing)
-      == CommandResult { exit_code: 1, stdout: added, stderr: "retoken: billing: {open_map}" }
-    expect text_of("web.env") == "BILLING_TOKEN=first-token\n"
-    expect run_command("status map.json")
-      == CommandResult { exit_code: 2, stderr: "retoken: {open_map}" }
   })
 }
 
@@ -201,10 +213,7 @@ test "a restart withdraws every old token, though no caller's file has it any lo
   })
 }
 
-fn expect_failure(command: Str, stdout: Str, error_has: Str) {
-  result = run_command(command)
-  expect result.exit_code == 1 and result.stdout == stdout and result.stderr.contains(error_has)
-}
+// Undoing
 
 test "an undo that stops and is resumed gives three callers their own tokens back" {
   callers = [
@@ -263,8 +272,6 @@ test "an undo that stops and is resumed gives three callers their own tokens bac
     expect_failure(undo_billing, "", "nothing to undo")
   })
 }
-
-const new_token = "5f0c9a7e3b1d48c6a2e97f04d8b3165ce7a90b42f6d1c83570e4a9b2c6d8f173"
 
 // An earlier version left a rotation, which has added its token to api.env.
 fn with_earlier_rotation(api_check: Str, web_token: Str, db_token: Str, scene: fn()) {
