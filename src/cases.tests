@@ -42,6 +42,11 @@ fn stand_in(program: Str) -> u8 {
         token = io.read_text("web.env").trim().trim_prefix("BILLING_TOKEN=")
         if io.read_text("api.loaded").contains(token) { 0 } else { 1 }
       }
+      "cmp" => if io.read("./{Env.args()[1]}") == io.read("./{Env.args()[2]}") { 0 } else { 1 }
+      "cp" => {
+        io.copy_file("./{Env.args()[0]}", "./{Env.args()[1]}")
+        0
+      }
       "chmod" => {
         file_details.chmod("./{Env.args()[1]}", 0o602)
         0
@@ -111,6 +116,36 @@ test "a section, a longer name, a comment or a use of the key doesn't set it aga
   })
 }
 
+test "blanks, CR LF and a last line with no ending are kept by a rotation and by its undo" {
+  (web, db) = ("# web's token\r\n\tfirst-token \r\n", "# callers\r\nsomeone-else\r\nfirst-token")
+  caller = service_json("web.token", "cmp -s web.before web.token")
+  map = map_of([entry_of("billing", [caller], [service_json("db.tokens")])])
+  with_files(
+    [("map.json", map), ("web.token", web), ("web.before", web), ("db.tokens", db)],
+    () => {
+      expect run_command(rotate_billing) == CommandResult {
+        exit_code: 1,
+        stdout: "billing: db.tokens: new token added, and reloaded\n",
+        stderr: "retoken: billing: web.token: its reload check exited with 1\n",
+      }
+
+      token = text_of("web.token").lines()[1]
+      expect token.size == 64 and text_of("db.tokens") == "{db}\r\n{token}"
+      expect run_command(undo_billing) == CommandResult {
+        stdout: """
+          billing: db.tokens: old token still listed, and reloaded
+          billing: web.token: switched back, and reloaded
+          billing: db.tokens: new token withdrawn, and reloaded
+          billing: undone
+
+          """,
+      }
+
+      expect text_of("web.token") == web and text_of("db.tokens") == db
+    },
+  )
+}
+
 // The map
 
 const open_map = "map.json: every user may write /here/map.json (try chmod o-w)\n"
@@ -131,6 +166,33 @@ test "a rotation stops if its map is opened to every user" {
     expect text_of("web.env") == "BILLING_TOKEN=first-token\n"
     expect run_command("status map.json")
       == CommandResult { exit_code: 2, stderr: "retoken: {open_map}" }
+  })
+}
+
+test "a rotation and its undo each stop if a check changes the token's entry" {
+  with_map(simple_map(api_check: "cp second.json map.json"), () => {
+    write_private("second.json", simple_map(api_check: "cp third.json map.json"))
+    write_private("third.json", simple_map())
+    expect run_command(rotate_billing) == CommandResult {
+      exit_code: 1,
+      stdout: added,
+      stderr: "retoken: billing: the map's entry was changed during the rotation\n",
+    }
+
+    expect run_command(undo_billing) == CommandResult {
+      exit_code: 1,
+      stdout: """
+        billing: web.env (BILLING_TOKEN): already on the old token, and reloaded
+        billing: api.env (ACCEPTED): new token withdrawn, and reloaded
+
+        """,
+      stderr: "retoken: billing: the map's entry was changed during the undo\n",
+    }
+
+    expect run_command("status map.json") == CommandResult {
+      exit_code: 1,
+      stdout: "billing: every caller is accepted\nbilling: an undo stopped\n",
+    }
   })
 }
 
@@ -273,19 +335,22 @@ test "an undo that stops and is resumed gives three callers their own tokens bac
   })
 }
 
+// The journal as an earlier version wrote it, with only the tokens.
+fn write_earlier_entry() {
+  saved = "\{\"old_tokens\":[\"first-token\"],\"new_token\":\"{new_token}\"}"
+  write_private("map.json.rotations/billing", saved)
+  set_mode("map.json.rotations", 0o700)
+}
+
 // An earlier version left a rotation, which has added its token to api.env.
 fn with_earlier_rotation(api_check: Str, web_token: Str, db_token: Str, scene: fn()) {
   web = service_json("web.env:BILLING_TOKEN")
   receivers = [service_json("api.env:ACCEPTED", api_check), service_json("db.tokens")]
   with_map(map_of([entry_of("billing", [web], receivers)]), () => {
-    write_private(
-      "map.json.rotations/billing",
-      "\{\"old_tokens\":[\"first-token\"],\"new_token\":\"{new_token}\"}",
-    )
+    write_earlier_entry()
     write_private("api.env", "ACCEPTED=someone-else,first-token,{new_token}\n")
     write_private("db.tokens", "{db_token}\n")
     write_private("web.env", "BILLING_TOKEN={web_token}\n")
-    set_mode("map.json.rotations", 0o700)
     scene()
   })
 }
@@ -341,6 +406,91 @@ test "a rotation that has withdrawn a token can only be finished, even if the fi
     withdrawn = "billing: api.env (ACCEPTED): old token withdrawn, and reloaded\n"
     expect run_command(rotate_billing) == CommandResult {
       stdout: "billing: resuming at {phase}{added}{switched}{withdrawn}billing: rotated\n",
+    }
+  })
+}
+
+// Shared lists
+
+fn pair(name: Str, caller: Str, receiver: Str) -> Text {
+  entry_of(name, [service_json(caller)], [service_json(receiver)])
+}
+
+test "status names each token's own trouble, with its files as that token's entry writes them" {
+  map = map_of([
+    pair("billing", "web.env:BILLING_TOKEN", "api.env:ACCEPTED"),
+    pair("mail", "web.env:MAIL_TOKEN", "api.env:ACCEPTED"),
+    pair("audit", "audit.token", "db.tokens"),
+    pair("jobs", "jobs.token", "./db.tokens"),
+    pair("backup", "backup.token", "log.tokens"),
+    pair("cron", "cron.token", "./log.tokens"),
+  ])
+
+  files: List<(Str, Str)> = [
+    ("map.json", map),
+    ("web.env", "BILLING_TOKEN=one\nMAIL_TOKEN=two\n"),
+    ("api.env", "ACCEPTED=one,someone-else\n"),
+    ("audit.token", "three\n"),
+    ("jobs.token", "four\n"),
+    ("db.tokens", "three four\n"),
+    ("backup.token", "five\n"),
+    ("cron.token", "six\nseven\n"),
+    ("log.tokens", "five\nsix\nseven\n"),
+  ]
+
+  with_files(files, () => {
+    bad_line = `a line is neither a token nor a comment (does the map need a "key"?)`
+    expect run_command("status map.json") == CommandResult {
+      exit_code: 1,
+      stdout: """
+        billing: every caller is accepted
+        mail: api.env (ACCEPTED) doesn't list the token in web.env (MAIL_TOKEN)
+
+        """,
+      stderr: """
+        retoken: audit: db.tokens: {bad_line}
+        retoken: jobs: ./db.tokens: {bad_line}
+        retoken: backup: cron.token: a caller should hold one token, and it has 2
+        retoken: cron: cron.token: a caller should hold one token, and it has 2
+
+        """,
+    }
+  })
+}
+
+// The token "audit" shares billing's list, and its caller presents this.
+fn with_audit(presented: Str, scene: fn()) {
+  billing = pair("billing", "web.env:BILLING_TOKEN", "api.env:ACCEPTED")
+  with_map(map_of([billing, pair("audit", "audit.token", "api.env:ACCEPTED")]), () => {
+    write_private("audit.token", "{presented}\n")
+    scene()
+  })
+}
+
+test "a rotation says that it's the old token which another token's caller presents" {
+  with_audit("first-token", () => {
+    expect run_command(rotate_billing) == CommandResult {
+      exit_code: 1,
+      stderr: "retoken: billing: "
+        + "another token's caller presents the same old token to api.env (ACCEPTED)\n",
+    }
+  })
+}
+
+test "an undo says that it's the new token which another token's caller presents" {
+  with_audit(new_token, () => {
+    write_earlier_entry()
+    write_private("web.env", "BILLING_TOKEN={new_token}\n")
+    write_private("api.env", "ACCEPTED=someone-else,first-token,{new_token}\n")
+    expect run_command(undo_billing) == CommandResult {
+      exit_code: 1,
+      stdout: """
+        billing: api.env (ACCEPTED): old token still listed, and reloaded
+        billing: web.env (BILLING_TOKEN): switched back, and reloaded
+
+        """,
+      stderr: "retoken: billing: "
+        + "another token's caller presents the new token to api.env (ACCEPTED)\n",
     }
   })
 }
