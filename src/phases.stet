@@ -1,4 +1,5 @@
 // The rules of a rotation, on plain values: what each step may change, and when.
+import ./obstacle { Obstacle }
 import ./syntax { Margins }
 import ./token { Token }
 import ./token_map { Spelling }
@@ -47,15 +48,6 @@ pub table Phase | title: Str {
   withdrawing   | "phase 3 of 3, withdrawing the old token"
   all_saved     | "the end, with every file saved"
 }
-
-// Why a step would be unsafe.
-pub type Obstacle =
-  | new_token_missing(receiver: Size)
-  | unknown_token(caller: Size)
-  | not_switched(caller: Size)
-  | still_needed(receiver: Size)
-  | new_token_shared(receiver: Size)
-  | old_token_back(receiver: Size)
 
 pub fn Holdings.has_file_for(self, step: Step) -> Bool {
   match step {
@@ -198,7 +190,7 @@ pub fn Rotation.after(self, step: Step, was: Holdings) -> Holdings {
 
       edit list = now.receivers[receiver]
       if not list.listed.has(@new_token) { fail Obstacle.new_token_missing(receiver) }
-      if list.needs_any(@old_tokens) { fail Obstacle.still_needed(receiver) }
+      if list.needs_any(@old_tokens) { fail Obstacle.old_token_shared(receiver) }
 
       // That caller may have been ours when it was switched, and still be running with an old
       // token.

@@ -49,5 +49,5 @@ test "a token that someone put in a caller's file by hand isn't overwritten" {
 test "an old token isn't withdrawn from another token's callers" {
   var shared_list = holdings("new", ["old new"])
   shared_list.receivers[0].needed_by_others = tokens("old")
-  expect rotation().after(:withdraw(0), shared_list) fails :still_needed(0)
+  expect rotation().after(:withdraw(0), shared_list) fails :old_token_shared(0)
 }

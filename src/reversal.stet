@@ -1,4 +1,5 @@
 // The rules of an undo, on plain values: when it may begin, what each step may change, and when.
+import ./obstacle { Obstacle }
 import ./phases { Holdings, Rotation }
 import ./token { Token }
 import ./token_map { Service, Spelling }
@@ -15,17 +16,6 @@ pub data Reversal {
 }
 
 pub type Step = confirm(receiver: Size) | switch_back(caller: Size) | withdraw(receiver: Size)
-
-// Why an undo, or one of its steps, would be unsafe.
-pub type Obstacle =
-  | withdrawn
-  | unknown_token(caller: Size)
-  | unknown_origin(caller: Size)
-  | old_token_missing(receiver: Size, caller: Size)
-  | switched_again(caller: Size)
-  | new_token_back(receiver: Size)
-  | still_needed(receiver: Size)
-  | caller_moved(receiver: Size)
 
 // Fails if the undo has to be refused.
 pub fn plan(rotation: Rotation, callers: [Service], holdings: Holdings) -> Reversal {
@@ -198,7 +188,7 @@ pub fn Reversal.after(self, step: Step, was: Holdings) -> Holdings {
       check_list(receiver, @final_tokens(was), was)
       edit list = now.receivers[receiver]
       if list.listed.has(new_token) {
-        if list.needed_by_others.has(new_token) { fail Obstacle.still_needed(receiver) }
+        if list.needed_by_others.has(new_token) { fail Obstacle.new_token_shared(receiver) }
 
         // That caller may have been ours when it was switched back, and not have reloaded since.
         if @has_lost_caller and list.needs_any(@rotation.old_tokens) {

@@ -104,5 +104,5 @@ test "the new token isn't withdrawn from another token's caller, though it may s
   found.receivers[0].needed_by_others = tokens("one")
   expect undo.after(:withdraw(0), found).receivers[0].listed == tokens("one two")
   found.receivers[0].needed_by_others = tokens("new")
-  expect undo.after(:withdraw(0), found) fails :still_needed(0)
+  expect undo.after(:withdraw(0), found) fails :new_token_shared(0)
 }

@@ -1,7 +1,8 @@
 // The rotate command.
 import ./failed_check
 import ./journal { Journal }
-import ./phases { CallerMargins, Obstacle, Origin, Rotation, Step }
+import ./obstacle { Obstacle }
+import ./phases { CallerMargins, Origin, Rotation, Step }
 import ./problem { Problem }
 import ./reload
 import ./report
@@ -30,7 +31,7 @@ pub fn run(map: TokenMap, group: Group, journal: Journal, timeout: Duration) {
         and if kept is some(left) {
           differ_only_in_margins(left, rotation)
         } else {
-          any plan(_) returned planned { differ_only_in_margins(planned, rotation) }
+          any plan(_, _) returned planned { differ_only_in_margins(planned, rotation) }
         }
     })
       or any Journal.record(_, _, earlier) returned _ {
@@ -60,7 +61,7 @@ pub fn run(map: TokenMap, group: Group, journal: Journal, timeout: Duration) {
         and phases.knows_every_caller(kept, seen.holdings))
   }
 
-  claim before plan(found) {
+  claim before plan(_, found) {
     last survey.inspect(_, _) returned seen and identical(found, seen)
   }
 
@@ -89,12 +90,12 @@ pub fn run(map: TokenMap, group: Group, journal: Journal, timeout: Duration) {
 
   found = survey.inspect(map, group)
   var rotation = if left is some(unfinished) {
-    check_resumable(unfinished, found, journal.path_of(group.name))
+    check_resumable(unfinished, group, found, journal.path_of(group.name))
     report.progress(group.name, "resuming at {unfinished.phase(found.holdings).title}")
     unfinished
   } else {
     check_no_overlap(journal, found)
-    plan(found)
+    plan(group, found)
   }
 
   rotation.margins.extend(new_margins(rotation, found))
@@ -130,12 +131,12 @@ fn new_margins(rotation: Rotation, found: Survey) -> List<CallerMargins> {
 }
 
 // If the tokens have been replaced by hand, the first step would list a discarded one again.
-fn check_resumable(rotation: Rotation, found: Survey, entry: Path) {
+fn check_resumable(rotation: Rotation, group: Group, found: Survey, entry: Path) {
   claim succeeds == phases.knows_every_caller(rotation, found.holdings)
 
   if found.holdings.callers.find_where(token => not rotation.involves(token)) is some(at) {
     fail Problem {
-      message: "{found.explain(:unknown_token(at))}. "
+      message: "{Obstacle.unknown_token(at).explain(group).message}. "
         + "To abandon the rotation, remove {entry.display()}, "
         + "and withdraw by hand any of its tokens that no caller presents",
     }
@@ -154,7 +155,7 @@ fn check_no_overlap(journal: Journal, found: Survey) {
   }
 }
 
-fn plan(found: Survey) -> Rotation {
+fn plan(group: Group, found: Survey) -> Rotation {
   // The old tokens are all that the callers present, and no others.
   claim if succeeds {
     every token: Token {
@@ -186,7 +187,7 @@ fn plan(found: Survey) -> Rotation {
 
   // The last phase would stop at this, so it's better not to begin.
   if found.holdings.receivers.find_where(receiver => receiver.needs_any(old_tokens)) is some(at) {
-    fail Problem { message: found.explain(:still_needed(at)) }
+    fail Obstacle.old_token_shared(at).explain(group)
   }
 
   origins =
@@ -304,9 +305,7 @@ fn Job.take_step(self, step: Step, journal: Journal) {
 
   // A reload check may take minutes, so each step reads all the files afresh.
   found = survey.inspect(@map, @group)
-  next = @rotation.after(step, found.holdings) catch obstacle {
-    fail Problem { message: found.explain(obstacle) }
-  }
+  next = @rotation.after(step, found.holdings) catch obstacle { fail obstacle.explain(@group) }
 
   file = found.file_for(step)
   if step is :withdraw(_) and file.tokens.any(token => @rotation.old_tokens.has(token)) {

@@ -1,5 +1,5 @@
 // What all of a token's files hold right now.
-import ./phases { Holdings, Obstacle, Receiver, Step }
+import ./phases { Holdings, Receiver, Step }
 import ./settings_file { SettingsFile }
 import ./token { Token }
 import ./token_map { Group, Service, TokenMap }
@@ -94,18 +94,5 @@ pub fn Survey.file_for(self, step: Step) -> read SettingsFile {
   match step {
     :add(receiver) | :withdraw(receiver) => @receivers[receiver]
     :switch(caller) => @callers[caller]
-  }
-}
-
-pub fn Survey.explain(self, obstacle: Obstacle) -> Text {
-  match obstacle {
-    :new_token_missing(at) => "{@receivers[at].service.label} no longer lists the new token"
-    :unknown_token(at) => "{@callers[at].service.label} has neither the old token nor the new one"
-    :not_switched(at) => "{@callers[at].service.label} no longer has the new token"
-    :new_token_shared(at) =>
-      "another token's caller presents the new token to {@receivers[at].service.label}"
-    :old_token_back(at) => "{@receivers[at].service.label} lists the old token again"
-    :still_needed(at) =>
-      "another token's caller presents the same old token to {@receivers[at].service.label}"
   }
 }

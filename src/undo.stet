@@ -6,7 +6,7 @@ import ./phases
 import ./problem { Problem }
 import ./reload
 import ./report
-import ./reversal { Obstacle, Reversal, Step }
+import ./reversal { Reversal, Step }
 import ./settings_file { SettingsFile }
 import ./survey { Survey }
 import ./syntax { Margins }
@@ -66,7 +66,7 @@ pub fn run(map: TokenMap, group: Group, timeout: Duration) {
   rotation = opened.unfinished(group.name) else fail Problem { message: nothing_to_undo }
   found = survey.inspect(map, group)
   planned = reversal.plan(rotation, group.callers, found.holdings) catch obstacle {
-    fail explain(obstacle, found)
+    fail obstacle.explain(group)
   }
 
   // A resumed undo is recorded again, since the first run may have ended before its sync.
@@ -183,7 +183,7 @@ fn Job.take_step(self, step: Step, opened: Journal) {
   claim if succeeds { reload.confirm returned _ }
 
   found = survey.inspect(@map, @group)
-  next = @reversal.after(step, found.holdings) catch obstacle { fail explain(obstacle, found) }
+  next = @reversal.after(step, found.holdings) catch obstacle { fail obstacle.explain(@group) }
 
   file = file_for(step, found)
   margins: Margins? = if step is :switch_back(_) {
@@ -221,23 +221,4 @@ table describe(step: Step, was_saved: Bool) -> Str {
   :switch_back(_) | false => "already on the old token"
   :withdraw(_)    | true  => "new token withdrawn"
   :withdraw(_)    | false => "new token not listed"
-}
-
-fn explain(obstacle: Obstacle, found: Survey) -> Problem {
-  message = match obstacle {
-    :withdrawn => "the rotation has begun to withdraw the old token, so run rotate to finish it"
-    :unknown_token(at) => found.explain(:unknown_token(at))
-    :unknown_origin(at) =>
-      "it isn't known which old token {found.callers[at].service.label} should get back"
-    :old_token_missing(at, caller) =>
-      "{found.receivers[at].service.label} doesn't list the old token "
-        + "for {found.callers[caller].service.label}, and an undo never adds one"
-    :switched_again(at) => "{found.callers[at].service.label} has the new token again"
-    :new_token_back(at) => "{found.receivers[at].service.label} lists the new token again"
-    :still_needed(at) => found.explain(:new_token_shared(at))
-    :caller_moved(at) => "a caller may have moved to another token before it reloaded, "
-      + "and still present the new one to {found.receivers[at].service.label}"
-  }
-
-  Problem { message }
 }
