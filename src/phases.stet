@@ -42,6 +42,19 @@ pub fn Rotation.margins_of(self, caller: Spelling) -> Margins? {
 // A change to one file.
 pub type Step = add(receiver: Size) | switch(caller: Size) | withdraw(receiver: Size)
 
+// The service that a step of a rotation or an undo is for, by its position in the map.
+pub type Target = caller(Size) | receiver(Size)
+
+pub fn Step.target(self) -> Target {
+  claim if self is :add(at) | :withdraw(at) { result == :receiver(at) }
+  claim if self is :switch(at) { result == :caller(at) }
+
+  match self {
+    :add(receiver) | :withdraw(receiver) => :receiver(receiver)
+    :switch(caller) => :caller(caller)
+  }
+}
+
 pub table Phase | title: Str {
   adding        | "phase 1 of 3, adding the new token to the receivers"
   switching     | "phase 2 of 3, switching the callers"
@@ -49,21 +62,20 @@ pub table Phase | title: Str {
   all_saved     | "the end, with every file saved"
 }
 
-pub fn Holdings.has_file_for(self, step: Step) -> Bool {
-  match step {
-    :add(receiver) | :withdraw(receiver) => receiver < @receivers.size
-    :switch(caller) => caller < @callers.size
+pub fn Holdings.has_file_for(self, target: Target) -> Bool {
+  match target {
+    :caller(at) => at < @callers.size
+    :receiver(at) => at < @receivers.size
   }
 }
 
-// The tokens in the file that the step changes.
-pub fn Holdings.tokens_for(self, step: Step) -> List<Token> {
-  claim if step is :add(at) | :withdraw(at) { result == @receivers[at].listed }
-  claim if step is :switch(at) { result == [@callers[at]] }
+pub fn Holdings.tokens_for(self, target: Target) -> List<Token> {
+  claim if target is :caller(at) { result == [@callers[at]] }
+  claim if target is :receiver(at) { result == @receivers[at].listed }
 
-  match step {
-    :add(receiver) | :withdraw(receiver) => @receivers[receiver].listed
-    :switch(caller) => [@callers[caller]]
+  match target {
+    :caller(at) => [@callers[at]]
+    :receiver(at) => @receivers[at].listed
   }
 }
 
@@ -136,7 +148,7 @@ pub spec fn knows_every_caller(rotation: Rotation, holdings: Holdings) -> Bool {
 // Returns what the files should hold after the step. It doesn't rely on the earlier steps having
 // been taken, since anyone may have edited the files since. A step is safe to repeat.
 pub fn Rotation.after(self, step: Step, was: Holdings) -> Holdings {
-  require was.has_file_for(step)
+  require was.has_file_for(step.target())
 
   claim if succeeds { locks_nobody_out(was, result) }
   claim if succeeds and accepts_everyone(was) { accepts_everyone(result) }
@@ -205,7 +217,7 @@ pub fn Rotation.after(self, step: Step, was: Holdings) -> Holdings {
 // Services may share a file. If this step redid an earlier one's save, that earlier service could
 // be left running with the undone version.
 fn Rotation.check_turn(self, step: Step, holdings: Holdings) {
-  require holdings.has_file_for(step)
+  require holdings.has_file_for(step.target())
   claim succeeds == is_in_turn(self, step, holdings)
 
   match step {

@@ -1,6 +1,6 @@
 // The rules of an undo, on plain values: when it may begin, what each step may change, and when.
 import ./obstacle { Obstacle }
-import ./phases { Holdings, Rotation }
+import ./phases { Holdings, Rotation, Target }
 import ./token { Token }
 import ./token_map { Service, Spelling }
 
@@ -16,6 +16,16 @@ pub data Reversal {
 }
 
 pub type Step = confirm(receiver: Size) | switch_back(caller: Size) | withdraw(receiver: Size)
+
+pub fn Step.target(self) -> Target {
+  claim if self is :confirm(at) | :withdraw(at) { result == :receiver(at) }
+  claim if self is :switch_back(at) { result == :caller(at) }
+
+  match self {
+    :confirm(receiver) | :withdraw(receiver) => :receiver(receiver)
+    :switch_back(caller) => :caller(caller)
+  }
+}
 
 // Fails if the undo has to be refused.
 pub fn plan(rotation: Rotation, callers: [Service], holdings: Holdings) -> Reversal {
@@ -133,7 +143,7 @@ fn check_list(receiver: Size, final_tokens: [Token], holdings: Holdings) {
 // Returns what the files should hold after the step. As in a rotation, it doesn't rely on the
 // earlier steps' work still being there, and a step is safe to repeat.
 pub fn Reversal.after(self, step: Step, was: Holdings) -> Holdings {
-  require @own_tokens.size == was.callers.size and has_file_for(step, was)
+  require @own_tokens.size == was.callers.size and was.has_file_for(step.target())
 
   claim if succeeds { phases.locks_nobody_out(was, result) }
   claim if succeeds and phases.accepts_everyone(was) { phases.accepts_everyone(result) }
@@ -232,24 +242,6 @@ spec fn ending(undo: Reversal, caller: Int, holdings: Holdings) -> Token? {
     held
   } else {
     none
-  }
-}
-
-pub fn has_file_for(step: Step, holdings: Holdings) -> Bool {
-  match step {
-    :confirm(receiver) | :withdraw(receiver) => receiver < holdings.receivers.size
-    :switch_back(caller) => caller < holdings.callers.size
-  }
-}
-
-// The tokens in the step's file.
-pub fn tokens_for(step: Step, holdings: Holdings) -> List<Token> {
-  claim if step is :confirm(at) | :withdraw(at) { result == holdings.receivers[at].listed }
-  claim if step is :switch_back(at) { result == [holdings.callers[at]] }
-
-  match step {
-    :confirm(receiver) | :withdraw(receiver) => holdings.receivers[receiver].listed
-    :switch_back(caller) => [holdings.callers[caller]]
   }
 }
 

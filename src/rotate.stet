@@ -261,9 +261,9 @@ fn Job.take_step(self, step: Step, journal: Journal) {
       and rotation == @rotation
       and planned_step == step
       and phases.locks_nobody_out(seen.holdings, planned)
-      and tokens == planned.tokens_for(step)
+      and tokens == planned.tokens_for(step.target())
       and file.service == service_for(@group, step)
-      and file.tokens == seen.holdings.tokens_for(step)
+      and file.tokens == seen.holdings.tokens_for(step.target())
   }
 
   // No file gains a token but the new one, or loses one but an old one. Adding loses none.
@@ -307,12 +307,12 @@ fn Job.take_step(self, step: Step, journal: Journal) {
   found = survey.inspect(@map, @group)
   next = @rotation.after(step, found.holdings) catch obstacle { fail obstacle.explain(@group) }
 
-  file = found.file_for(step)
+  file = found.file_for(step.target())
   if step is :withdraw(_) and file.tokens.any(token => @rotation.old_tokens.has(token)) {
     journal.record(@group.name, Rotation { ..@rotation, may_have_withdrawn: true })
   }
 
-  was_saved = file.save(next.tokens_for(step))
+  was_saved = file.save(next.tokens_for(step.target()))
   reload.confirm(file.service, @map.folder, @timeout) catch failure {
     fail failed_check.explain(failure, @map, found, @rotation, journal)
   }

@@ -1,5 +1,5 @@
 // What all of a token's files hold right now.
-import ./phases { Holdings, Receiver, Step }
+import ./phases { Holdings, Receiver, Target }
 import ./settings_file { SettingsFile }
 import ./token { Token }
 import ./token_map { Group, Service, TokenMap }
@@ -90,9 +90,9 @@ pub fn describe_lockout(caller: Service, receiver: Service) -> Text {
   "{receiver.label} doesn't list the token in {caller.label}"
 }
 
-pub fn Survey.file_for(self, step: Step) -> read SettingsFile {
-  match step {
-    :add(receiver) | :withdraw(receiver) => @receivers[receiver]
-    :switch(caller) => @callers[caller]
+pub fn Survey.file_for(self, target: Target) -> read SettingsFile {
+  match target {
+    :caller(at) => @callers[at]
+    :receiver(at) => @receivers[at]
   }
 }

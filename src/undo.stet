@@ -8,7 +8,7 @@ import ./reload
 import ./report
 import ./reversal { Reversal, Step }
 import ./settings_file { SettingsFile }
-import ./survey { Survey }
+import ./survey
 import ./syntax { Margins }
 import ./token { Token }
 import ./token_map { Group, Service, TokenMap }
@@ -146,9 +146,9 @@ fn Job.take_step(self, step: Step, opened: Journal) {
       and undo == @reversal
       and planned_step == step
       and phases.locks_nobody_out(seen.holdings, planned)
-      and tokens == reversal.tokens_for(step, planned)
+      and tokens == planned.tokens_for(step.target())
       and file.service == service_for(@group, step)
-      and file.tokens == reversal.tokens_for(step, seen.holdings)
+      and file.tokens == seen.holdings.tokens_for(step.target())
   }
 
   // A list gains no token, and loses none but the new one, in the last phase. A caller's file only
@@ -185,7 +185,7 @@ fn Job.take_step(self, step: Step, opened: Journal) {
   found = survey.inspect(@map, @group)
   next = @reversal.after(step, found.holdings) catch obstacle { fail obstacle.explain(@group) }
 
-  file = file_for(step, found)
+  file = found.file_for(step.target())
   margins: Margins? = if step is :switch_back(_) {
     @reversal.rotation.margins_of(file.service.spelling) else file.margins()
   } else {
@@ -193,7 +193,7 @@ fn Job.take_step(self, step: Step, opened: Journal) {
   }
 
   // A save that changes nothing still syncs the file, which the next steps rely on.
-  was_saved = file.save(reversal.tokens_for(step, next), margins)
+  was_saved = file.save(next.tokens_for(step.target()), margins)
   reload.confirm(file.service, @map.folder, @timeout) catch failure {
     fail failed_check.explain(failure, @map, found, @reversal.rotation, opened)
   }
@@ -205,13 +205,6 @@ spec fn service_for(group: Group, step: Step) -> Service? {
   match step {
     :confirm(receiver) | :withdraw(receiver) => group.receivers.get(receiver)
     :switch_back(caller) => group.callers.get(caller)
-  }
-}
-
-fn file_for(step: Step, found: Survey) -> read SettingsFile {
-  match step {
-    :confirm(receiver) | :withdraw(receiver) => found.receivers[receiver]
-    :switch_back(caller) => found.callers[caller]
   }
 }
 
