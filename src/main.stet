@@ -6,6 +6,7 @@ import exec
 import io
 import sockets
 import ./failed_check
+import ./job { Job, Kind }
 import ./journal
 import ./reload
 import ./report
@@ -18,13 +19,14 @@ import ./undo
 
 // The claims in src/rotate.stet and src/undo.stet can't be bypassed by another way to a settings
 // file or a check.
-claim never uses settings_file.SettingsFile.save except [rotate.Job.take_step, undo.Job.take_step]
-claim never uses reload.confirm except [rotate.Job.take_step, undo.Job.take_step]
-claim never uses rotate.Job.take_step except [rotate.Job.take_all_steps]
-claim never uses rotate.Job.take_all_steps except [rotate.run]
-claim never uses undo.Job.take_step except [undo.Job.take_all_steps]
-claim never uses undo.Job.take_all_steps except [undo.run]
-claim never uses journal.Journal.record except [rotate.run, rotate.Job.take_step, undo.run]
+claim never uses settings_file.SettingsFile.save except [Job.save_and_reload]
+claim never uses reload.confirm except [Job.save_and_reload]
+claim never uses Job.save_and_reload except [rotate.take_step, undo.take_step]
+claim never uses rotate.take_step except [rotate.take_all_steps]
+claim never uses rotate.take_all_steps except [rotate.run]
+claim never uses undo.take_step except [undo.take_all_steps]
+claim never uses undo.take_all_steps except [undo.run]
+claim never uses journal.Journal.record except [rotate.run, rotate.take_step, undo.run]
 claim never uses journal.Journal.forget except [rotate.run, undo.run]
 claim never uses programs except [reload.confirm]
 
@@ -66,32 +68,30 @@ const needs_attention: u8 = 1
 const bad_usage: u8 = 2
 const signal_grace = 5s
 
-fn rotate_token(map: TokenMap, name: Str, timeout: Duration) -> u8 {
+fn run_job(kind: Kind, map: TokenMap, name: Str, options: CheckOptions) -> u8 {
   claim if succeeds and result == 0 {
-    any rotate.run(_, group, _, _) returned _ { group.name == name and map.groups.has(group) }
+    match kind {
+      :rotation => any rotate.run(job) returned _ { is_for(job, map, name) }
+      :undo => any undo.run(job) returned _ { is_for(job, map, name) }
+    }
   }
 
-  group = map.group(name)
-  rotate.run(map, group, journal.open_to_edit(map), timeout) catch problem {
-    report.failure_of(group.name, problem)
+  job = Job { kind, map, group: map.group(name), timeout: options.timeout else forever }
+  {
+    match kind {
+      :rotation => rotate.run(job)
+      :undo => undo.run(job)
+    }
+  } catch problem {
+    report.failure_of(job.group.name, problem)
     return needs_attention
   }
 
   0
 }
 
-fn undo_token(map: TokenMap, name: Str, timeout: Duration) -> u8 {
-  claim if succeeds and result == 0 {
-    any undo.run(_, group, _) returned _ { group.name == name and map.groups.has(group) }
-  }
-
-  group = map.group(name)
-  undo.run(map, group, timeout) catch problem {
-    report.failure_of(group.name, problem)
-    return needs_attention
-  }
-
-  0
+spec fn is_for(job: Job, map: TokenMap, name: Str) -> Bool {
+  job.group.name == name and map.groups.has(job.group)
 }
 
 fn run(command: Command) -> u8 {
@@ -102,10 +102,8 @@ fn run(command: Command) -> u8 {
   claim if command is not :undo(_, _, _) { undo.run never called }
 
   match command {
-    :rotate(map, name, options) =>
-      rotate_token(token_map.load(map.path()), name, options.timeout else forever)
-    :undo(map, name, options) =>
-      undo_token(token_map.load(map.path()), name, options.timeout else forever)
+    :rotate(map, name, options) => run_job(:rotation, token_map.load(map.path()), name, options)
+    :undo(map, name, options) => run_job(:undo, token_map.load(map.path()), name, options)
     :status(map) => if status.show(token_map.load(map.path())) { 0 } else { needs_attention }
   }
 }

@@ -1,6 +1,6 @@
 // The rotate command.
-import ./failed_check
-import ./journal { Journal }
+import ./job { Job }
+import ./journal { Journal, open_to_edit }
 import ./obstacle { Obstacle }
 import ./phases { CallerMargins, Origin, Rotation, Step }
 import ./problem { Problem }
@@ -9,25 +9,23 @@ import ./report
 import ./settings_file { SettingsFile }
 import ./survey { Survey }
 import ./token { Token }
-import ./token_map { Group, Service, TokenMap }
+import ./token_map { Group, Service }
 
-data Job { map: TokenMap, group: Group, rotation: Rotation, timeout: Duration }
-
-// Starts a rotation of the group's token or resumes the unfinished one, and takes it to its end.
-pub fn run(map: TokenMap, group: Group, journal: Journal, timeout: Duration) {
+// Starts a rotation of the job's token or resumes the unfinished one, and takes it to its end.
+pub fn run(job: Job) {
   // The tokens are in the journal before any settings file changes.
-  claim before Job.take_all_steps(job, _) {
+  claim before take_all_steps(given, rotation, _) {
     last Journal.record(_, name, recorded) returned _
       and name == job.group.name
-      and recorded == job.rotation
-      and identical(job, Job { map, group, rotation: recorded, timeout })
+      and recorded == rotation
+      and identical(given, job)
   }
 
   // A restart goes on with the journal's tokens. New ones are only planned if it has none. All
   // that's added later is the note of a withdrawal.
   claim before Journal.record(_, _, rotation) {
     (any Journal.unfinished(_, name) returned kept {
-      name == group.name
+      name == job.group.name
         and if kept is some(left) {
           differ_only_in_margins(left, rotation)
         } else {
@@ -67,51 +65,51 @@ pub fn run(map: TokenMap, group: Group, journal: Journal, timeout: Duration) {
 
   // Here and in each step, it's this token's files that are read.
   claim before survey.inspect(seen_map, seen_group) {
-    (identical(seen_map, map) and seen_group == group)
-      or any Job.refreshed(_) returned job {
-        identical(seen_map, job.map) and seen_group == job.group
+    (identical(seen_map, job.map) and seen_group == job.group)
+      or any Job.refreshed(_) returned fresh {
+        identical(seen_map, fresh.map) and seen_group == fresh.group
       }
   }
 
   // The tokens stay in the journal until every step is taken, and the files show it's finished.
   claim before Journal.forget(_, name) {
-    name == group.name
-      and last Job.take_all_steps(job, _) returned _
+    name == job.group.name
+      and last take_all_steps(_, rotation, _) returned _
       and last survey.inspect(_, _) returned seen
-      and phases.is_finished(job.rotation, seen.holdings)
+      and phases.is_finished(rotation, seen.holdings)
   }
 
   claim if succeeds { Journal.forget returned _ }
 
-  left = journal.unfinished(group.name)
+  journal = open_to_edit(job.map)
+  left = journal.unfinished(job.group.name)
   if left is some(unfinished) and unfinished.is_undoing {
     fail Problem { message: "its undo has begun, so run undo to finish that first" }
   }
 
-  found = survey.inspect(map, group)
+  found = survey.inspect(job.map, job.group)
   var rotation = if left is some(unfinished) {
-    check_resumable(unfinished, group, found, journal.path_of(group.name))
-    report.progress(group.name, "resuming at {unfinished.phase(found.holdings).title}")
-    unfinished
+    check_resumable(unfinished, job.group, found, journal.path_of(job.group.name))
+    report.progress(job.group.name, "resuming at {unfinished.phase(found.holdings).title}")
+    copy unfinished
   } else {
     check_no_overlap(journal, found)
-    plan(group, found)
+    plan(job.group, found)
   }
 
   rotation.margins.extend(new_margins(rotation, found))
 
   // A resumed rotation is recorded again, since the first run may have ended before its sync.
-  journal.record(group.name, rotation)
-  started = Job { map, group, rotation, timeout }
-  started.take_all_steps(journal)
+  journal.record(job.group.name, rotation)
+  take_all_steps(job, rotation, journal)
 
-  ended = started.refreshed()
+  ended = job.refreshed()
   if rotation.phase(survey.inspect(ended.map, ended.group).holdings) is not :all_saved {
     fail Problem { message: "a file was changed back during the rotation" }
   }
 
-  journal.forget(group.name)
-  report.progress(group.name, "rotated")
+  journal.forget(job.group.name)
+  report.progress(job.group.name, "rotated")
 }
 
 spec fn differ_only_in_margins(one: Rotation, other: Rotation) -> Bool {
@@ -197,80 +195,69 @@ fn plan(group: Group, found: Survey) -> Rotation {
 
 // A resumed rotation takes every step too. That saves only the files that still need it, but runs
 // each reload check again, because a saved file doesn't show that its service has reloaded.
-fn Job.take_all_steps(self, journal: Journal) {
+fn take_all_steps(job: Job, rotation: Rotation, journal: Journal) {
   // No caller is switched until every receiver has confirmed a reload with the new token.
-  claim before Job.take_step(_, step, _) {
+  claim before take_step(_, _, step, _) {
     if step is :switch(_) {
-      every at in 0..@group.receivers.size { Job.take_step(step: :add(at)) returned _ }
+      every at in 0..job.group.receivers.size { take_step(step: :add(at)) returned _ }
     }
   }
 
   // No old token is withdrawn until every caller has confirmed a reload with the new one.
-  claim before Job.take_step(_, step, _) {
+  claim before take_step(_, _, step, _) {
     if step is :withdraw(_) {
-      every at in 0..@group.callers.size { Job.take_step(step: :switch(at)) returned _ }
+      every at in 0..job.group.callers.size { take_step(step: :switch(at)) returned _ }
     }
   }
 
   // Each step goes by the map and the links as they are when it begins.
-  claim before Job.take_step(job, _, _) {
+  claim before take_step(given, its_rotation, _, _) {
     last Job.refreshed(first) returned fresh
-      and identical(first, self)
-      and identical(job, fresh)
-      and Job.refreshed.calls.size > Job.take_step.calls.size
+      and identical(first, job)
+      and identical(given, fresh)
+      and its_rotation == rotation
+      and Job.refreshed.calls.size > take_step.calls.size
   }
 
   claim if succeeds {
-    (every at in 0..@group.callers.size { Job.take_step(step: :switch(at)) returned _ })
-      and every at in 0..@group.receivers.size {
-        Job.take_step(step: :add(at)) returned _ and Job.take_step(step: :withdraw(at)) returned _
+    (every at in 0..job.group.callers.size { take_step(step: :switch(at)) returned _ })
+      and every at in 0..job.group.receivers.size {
+        take_step(step: :add(at)) returned _ and take_step(step: :withdraw(at)) returned _
       }
   }
 
-  for receiver in 0..@group.receivers.size { @refreshed().take_step(:add(receiver), journal) }
-  for caller in 0..@group.callers.size { @refreshed().take_step(:switch(caller), journal) }
-  for receiver in 0..@group.receivers.size { @refreshed().take_step(:withdraw(receiver), journal) }
-}
-
-// The same job, with the map read and its links followed again. A deployment may have moved them
-// during a reload check.
-fn Job.refreshed(self) -> Job {
-  claim if succeeds {
-    (any token_map.load(from) returned map { from == @map.source and identical(result.map, map) })
-      and result.map.groups.has(result.group)
-      and result.group.is_written_like(@group)
-      and result.rotation == @rotation
-      and result.timeout == @timeout
+  for receiver in 0..job.group.receivers.size {
+    take_step(job.refreshed(), rotation, :add(receiver), journal)
   }
 
-  map = token_map.load(@map.source)
+  for caller in 0..job.group.callers.size {
+    take_step(job.refreshed(), rotation, :switch(caller), journal)
+  }
 
-  // The steps that were taken say nothing of a service that has only just been named.
-  group = map.groups.first_where(each => each.is_written_like(@group))
-    else fail Problem { message: "the map's entry was changed during the rotation" }
-
-  Job { map, group, rotation: @rotation, timeout: @timeout }
+  for receiver in 0..job.group.receivers.size {
+    take_step(job.refreshed(), rotation, :withdraw(receiver), journal)
+  }
 }
 
-fn Job.take_step(self, step: Step, journal: Journal) {
+fn take_step(job: Job, rotation: Rotation, step: Step, journal: Journal) {
   // What's saved locks nobody out, going by what the files held just before.
   claim before SettingsFile.save(file, tokens) {
     last survey.inspect(_, _) returned seen
-      and last Rotation.after(rotation, planned_step, was) returned planned
+      and last Rotation.after(asked, planned_step, was) returned planned
       and was == seen.holdings
-      and rotation == @rotation
+      and asked == rotation
       and planned_step == step
       and phases.locks_nobody_out(seen.holdings, planned)
       and tokens == planned.tokens_for(step.target())
-      and file.service == service_for(@group, step)
+      and file.service == service_for(job.group, step)
       and file.tokens == seen.holdings.tokens_for(step.target())
   }
 
   // No file gains a token but the new one, or loses one but an old one. Adding loses none.
   claim before SettingsFile.save(file, tokens) {
-    (every token in tokens { file.tokens.has(token) or token == @rotation.new_token })
+    (every token in tokens { file.tokens.has(token) or token == rotation.new_token })
       and every token in file.tokens {
-        tokens.has(token) or (step is not :add(_) and @rotation.old_tokens.has(token))
+        tokens.has(token) or (step is not :add(_) and rotation.old_tokens.has(token))
       }
   }
 
@@ -283,20 +270,20 @@ fn Job.take_step(self, step: Step, journal: Journal) {
 
   // That's all that a step notes, and only if it's about to withdraw one.
   claim before Journal.record(_, name, recorded) {
-    name == @group.name
-      and recorded == Rotation { ..@rotation, may_have_withdrawn: true }
+    name == job.group.name
+      and recorded == Rotation { ..rotation, may_have_withdrawn: true }
       and step is :withdraw(at)
       and last survey.inspect(_, _) returned seen
       and Rotation.after returned _
-      and any token in seen.holdings.receivers[at].listed { @rotation.old_tokens.has(token) }
+      and any token in seen.holdings.receivers[at].listed { rotation.old_tokens.has(token) }
   }
 
   // A step only counts once its own service has confirmed a reload, after the save.
   claim before reload.confirm(service, folder, timeout) {
     SettingsFile.save returned _
-      and service == service_for(@group, step)
-      and folder == @map.folder
-      and timeout == @timeout
+      and service == service_for(job.group, step)
+      and folder == job.map.folder
+      and timeout == job.timeout
   }
 
   claim SettingsFile.save.calls.size <= 1
@@ -304,20 +291,16 @@ fn Job.take_step(self, step: Step, journal: Journal) {
   claim if succeeds { reload.confirm returned _ }
 
   // A reload check may take minutes, so each step reads all the files afresh.
-  found = survey.inspect(@map, @group)
-  next = @rotation.after(step, found.holdings) catch obstacle { fail obstacle.explain(@group) }
+  found = survey.inspect(job.map, job.group)
+  next = rotation.after(step, found.holdings) catch obstacle { fail obstacle.explain(job.group) }
 
   file = found.file_for(step.target())
-  if step is :withdraw(_) and file.tokens.any(token => @rotation.old_tokens.has(token)) {
-    journal.record(@group.name, Rotation { ..@rotation, may_have_withdrawn: true })
+  if step is :withdraw(_) and file.tokens.any(token => rotation.old_tokens.has(token)) {
+    journal.record(job.group.name, Rotation { ..rotation, may_have_withdrawn: true })
   }
 
-  was_saved = file.save(next.tokens_for(step.target()))
-  reload.confirm(file.service, @map.folder, @timeout) catch failure {
-    fail failed_check.explain(failure, @map, found, @rotation, journal)
-  }
-
-  report.progress(@group.name, "{file.service.label}: {describe(step, was_saved)}, and reloaded")
+  tokens = next.tokens_for(step.target())
+  job.save_and_reload(file, tokens, none, found, rotation, journal, saved => describe(step, saved))
 }
 
 spec fn service_for(group: Group, step: Step) -> Service? {
@@ -327,7 +310,7 @@ spec fn service_for(group: Group, step: Step) -> Service? {
   }
 }
 
-table describe(step: Step, was_saved: Bool) -> Str {
+table describe(step: Step, was_saved: Bool) -> Text {
   :add(_)      | true  => "new token added"
   :add(_)      | false => "new token already listed"
   :switch(_)   | true  => "switched"

@@ -1,7 +1,7 @@
 // The undo command.
 import io
-import ./failed_check
-import ./journal { Journal }
+import ./job { Job }
+import ./journal { Journal, open_if_made }
 import ./phases
 import ./problem { Problem }
 import ./reload
@@ -11,34 +11,33 @@ import ./settings_file { SettingsFile }
 import ./survey
 import ./syntax { Margins }
 import ./token { Token }
-import ./token_map { Group, Service, TokenMap }
-
-data Job { map: TokenMap, group: Group, reversal: Reversal, timeout: Duration }
+import ./token_map { Group, Service }
 
 const nothing_to_undo = "no rotation is unfinished, so there's nothing to undo"
 
-// Begins to undo the group's unfinished rotation or resumes that undo, and takes it to its end.
-pub fn run(map: TokenMap, group: Group, timeout: Duration) {
+// Begins to undo the job's unfinished rotation or resumes that undo, and takes it to its end.
+pub fn run(job: Job) {
   // The undo is only begun if the journal has a rotation, and the first look at the files finds
   // no reason to refuse. What's recorded is that rotation, marked as being undone.
   claim before Journal.record(_, name, recorded) {
-    name == group.name
+    name == job.group.name
       and last Journal.unfinished(_, asked) returned some(kept)
       and asked == name
       and last survey.inspect(_, _) returned seen
-      and reversal.can_begin(kept, group.callers, seen.holdings)
+      and reversal.can_begin(kept, job.group.callers, seen.holdings)
       and last reversal.plan(_, _, _) returned planned
-      and reversal.is_plan_for(planned, kept, group.callers)
+      and reversal.is_plan_for(planned, kept, job.group.callers)
       and planned.confirms_receivers == seen.holdings.callers.has(kept.new_token)
       and recorded == planned.rotation
   }
 
   // Nothing is saved, run or printed until then.
-  claim before Job.take_all_steps(job, _) {
+  claim before take_all_steps(given, undo, _) {
     last Journal.record(_, _, recorded) returned _
       and last reversal.plan(_, _, _) returned planned
       and recorded == planned.rotation
-      and identical(job, Job { map, group, reversal: planned, timeout })
+      and undo == planned
+      and identical(given, job)
   }
 
   claim before report.progress(_, _) { Journal.record returned _ }
@@ -46,121 +45,109 @@ pub fn run(map: TokenMap, group: Group, timeout: Duration) {
 
   // Here and in each step, it's this token's files that are read.
   claim before survey.inspect(seen_map, seen_group) {
-    (identical(seen_map, map) and seen_group == group)
-      or any Job.refreshed(_) returned job {
-        identical(seen_map, job.map) and seen_group == job.group
+    (identical(seen_map, job.map) and seen_group == job.group)
+      or any Job.refreshed(_) returned fresh {
+        identical(seen_map, fresh.map) and seen_group == fresh.group
       }
   }
 
   // The entry stays until every step is taken, and the files show that the new token is gone.
   claim before Journal.forget(_, name) {
-    name == group.name
-      and last Job.take_all_steps(job, _) returned _
+    name == job.group.name
+      and last take_all_steps(_, undo, _) returned _
       and last survey.inspect(_, _) returned seen
-      and reversal.is_undone(job.reversal.rotation, seen.holdings)
+      and reversal.is_undone(undo.rotation, seen.holdings)
   }
 
   claim if succeeds { Journal.forget returned _ }
 
-  opened = journal.open_if_made(map) else fail Problem { message: nothing_to_undo }
-  rotation = opened.unfinished(group.name) else fail Problem { message: nothing_to_undo }
-  found = survey.inspect(map, group)
-  planned = reversal.plan(rotation, group.callers, found.holdings) catch obstacle {
-    fail obstacle.explain(group)
+  journal = open_if_made(job.map) else fail Problem { message: nothing_to_undo }
+  rotation = journal.unfinished(job.group.name) else fail Problem { message: nothing_to_undo }
+  found = survey.inspect(job.map, job.group)
+  planned = reversal.plan(rotation, job.group.callers, found.holdings) catch obstacle {
+    fail obstacle.explain(job.group)
   }
 
   // A resumed undo is recorded again, since the first run may have ended before its sync.
-  opened.record(group.name, planned.rotation)
-  if rotation.is_undoing { report.progress(group.name, "resuming the undo") }
-  started = Job { map, group, reversal: planned, timeout }
-  started.take_all_steps(opened)
+  journal.record(job.group.name, planned.rotation)
+  if rotation.is_undoing { report.progress(job.group.name, "resuming the undo") }
+  take_all_steps(job, planned, journal)
 
-  ended = started.refreshed()
+  ended = job.refreshed()
   if not reversal.is_undone(rotation, survey.inspect(ended.map, ended.group).holdings) {
     fail Problem { message: "a file was changed back during the undo" }
   }
 
-  opened.forget(group.name)
-  report.progress(group.name, "undone")
+  journal.forget(job.group.name)
+  report.progress(job.group.name, "undone")
 }
 
-fn Job.take_all_steps(self, opened: Journal) {
+fn take_all_steps(job: Job, undo: Reversal, journal: Journal) {
   // If a caller may be switched back, then every receiver has confirmed a reload.
-  claim before Job.take_step(job, step, _) {
-    if step is :switch_back(_) and job.reversal.confirms_receivers {
-      every at in 0..@group.receivers.size { Job.take_step(step: :confirm(at)) returned _ }
+  claim before take_step(_, _, step, _) {
+    if step is :switch_back(_) and undo.confirms_receivers {
+      every at in 0..job.group.receivers.size { take_step(step: :confirm(at)) returned _ }
     }
   }
 
   // The new token isn't withdrawn until every caller has confirmed a reload with an old one.
-  claim before Job.take_step(_, step, _) {
+  claim before take_step(_, _, step, _) {
     if step is :withdraw(_) {
-      every at in 0..@group.callers.size { Job.take_step(step: :switch_back(at)) returned _ }
+      every at in 0..job.group.callers.size { take_step(step: :switch_back(at)) returned _ }
     }
   }
 
   // Each step goes by the map and the links as they are when it begins.
-  claim before Job.take_step(job, _, _) {
+  claim before take_step(given, its_undo, _, _) {
     last Job.refreshed(first) returned fresh
-      and identical(first, self)
-      and identical(job, fresh)
-      and Job.refreshed.calls.size > Job.take_step.calls.size
+      and identical(first, job)
+      and identical(given, fresh)
+      and its_undo == undo
+      and Job.refreshed.calls.size > take_step.calls.size
   }
 
   claim if succeeds {
-    (every at in 0..@group.callers.size { Job.take_step(step: :switch_back(at)) returned _ })
-      and every at in 0..@group.receivers.size { Job.take_step(step: :withdraw(at)) returned _ }
+    (every at in 0..job.group.callers.size { take_step(step: :switch_back(at)) returned _ })
+      and every at in 0..job.group.receivers.size { take_step(step: :withdraw(at)) returned _ }
   }
 
-  if @reversal.confirms_receivers {
-    for receiver in 0..@group.receivers.size { @refreshed().take_step(:confirm(receiver), opened) }
+  if undo.confirms_receivers {
+    for receiver in 0..job.group.receivers.size {
+      take_step(job.refreshed(), undo, :confirm(receiver), journal)
+    }
   }
 
-  for caller in 0..@group.callers.size { @refreshed().take_step(:switch_back(caller), opened) }
-  for receiver in 0..@group.receivers.size { @refreshed().take_step(:withdraw(receiver), opened) }
+  for caller in 0..job.group.callers.size {
+    take_step(job.refreshed(), undo, :switch_back(caller), journal)
+  }
+
+  for receiver in 0..job.group.receivers.size {
+    take_step(job.refreshed(), undo, :withdraw(receiver), journal)
+  }
 }
 
-// The same job, with the map read and its links followed again.
-fn Job.refreshed(self) -> Job {
-  claim if succeeds {
-    (any token_map.load(from) returned map { from == @map.source and identical(result.map, map) })
-      and result.map.groups.has(result.group)
-      and result.group.is_written_like(@group)
-      and result.reversal == @reversal
-      and result.timeout == @timeout
-  }
-
-  map = token_map.load(@map.source)
-  group = map.groups.first_where(each => each.is_written_like(@group))
-    else fail Problem { message: "the map's entry was changed during the undo" }
-
-  Job { map, group, reversal: @reversal, timeout: @timeout }
-}
-
-fn Job.take_step(self, step: Step, opened: Journal) {
+fn take_step(job: Job, undo: Reversal, step: Step, journal: Journal) {
   // What's saved locks nobody out, going by what the files held just before.
   claim before SettingsFile.save(file, tokens) {
     last survey.inspect(_, _) returned seen
-      and last Reversal.after(undo, planned_step, was) returned planned
+      and last Reversal.after(asked, planned_step, was) returned planned
       and was == seen.holdings
-      and undo == @reversal
+      and asked == undo
       and planned_step == step
       and phases.locks_nobody_out(seen.holdings, planned)
       and tokens == planned.tokens_for(step.target())
-      and file.service == service_for(@group, step)
+      and file.service == service_for(job.group, step)
       and file.tokens == seen.holdings.tokens_for(step.target())
   }
 
   // A list gains no token, and loses none but the new one, in the last phase. A caller's file only
   // changes from the new token to its own, and only if the receivers were asked to confirm.
   claim before SettingsFile.save(file, tokens) {
-    new_token = @reversal.rotation.new_token
+    new_token = undo.rotation.new_token
     match step {
       :confirm(_) => tokens == file.tokens
       :switch_back(at) => if file.tokens == [new_token] {
-        @reversal.confirms_receivers
-          and @reversal.own_tokens.get(at) is some(some(own))
-          and tokens == [own]
+        undo.confirms_receivers and undo.own_tokens.get(at) is some(some(own)) and tokens == [own]
       } else {
         tokens == file.tokens
       }
@@ -173,32 +160,35 @@ fn Job.take_step(self, step: Step, opened: Journal) {
   // A step only counts once its own service has confirmed a reload, after the save.
   claim before reload.confirm(service, folder, timeout) {
     SettingsFile.save returned _
-      and service == service_for(@group, step)
-      and folder == @map.folder
-      and timeout == @timeout
+      and service == service_for(job.group, step)
+      and folder == job.map.folder
+      and timeout == job.timeout
   }
 
   claim SettingsFile.save.calls.size <= 1
 
   claim if succeeds { reload.confirm returned _ }
 
-  found = survey.inspect(@map, @group)
-  next = @reversal.after(step, found.holdings) catch obstacle { fail obstacle.explain(@group) }
+  found = survey.inspect(job.map, job.group)
+  next = undo.after(step, found.holdings) catch obstacle { fail obstacle.explain(job.group) }
 
   file = found.file_for(step.target())
   margins: Margins? = if step is :switch_back(_) {
-    @reversal.rotation.margins_of(file.service.spelling) else file.margins()
+    undo.rotation.margins_of(file.service.spelling) else file.margins()
   } else {
     none
   }
 
-  // A save that changes nothing still syncs the file, which the next steps rely on.
-  was_saved = file.save(next.tokens_for(step.target()), margins)
-  reload.confirm(file.service, @map.folder, @timeout) catch failure {
-    fail failed_check.explain(failure, @map, found, @reversal.rotation, opened)
-  }
-
-  report.progress(@group.name, "{file.service.label}: {describe(step, was_saved)}, and reloaded")
+  tokens = next.tokens_for(step.target())
+  job.save_and_reload(
+    file,
+    tokens,
+    margins,
+    found,
+    undo.rotation,
+    journal,
+    saved => describe(step, saved),
+  )
 }
 
 spec fn service_for(group: Group, step: Step) -> Service? {
@@ -208,7 +198,7 @@ spec fn service_for(group: Group, step: Step) -> Service? {
   }
 }
 
-table describe(step: Step, was_saved: Bool) -> Str {
+table describe(step: Step, was_saved: Bool) -> Text {
   :confirm(_)     | _     => "old token still listed"
   :switch_back(_) | true  => "switched back"
   :switch_back(_) | false => "already on the old token"
