@@ -61,50 +61,51 @@ fn is_in_use(folder: Path) -> Bool {
   not names_in(folder).is_empty()
 }
 
-pub fn open_to_edit(map: TokenMap) -> Journal {
-  spelled = folder_of(map)
-  {
-    if not io.exists(spelled) { io.make_private_folders(spelled) }
-    open_folder(spelled)
-  } catch io.Error(e) {
-    fail Problem.of(e)
+pub fn open_or_make(map: TokenMap) -> Journal {
+  folder = folder_of(map)
+  if not is_made(folder) {
+    io.make_private_folders(folder) catch e { fail Problem.of(e) }
   }
+
+  open_folder(folder)
 }
 
-// Like `open_to_edit`, but returns none in place of making the folder.
 pub fn open_if_made(map: TokenMap) -> Journal? {
-  spelled = folder_of(map)
-  {
-    if not io.exists(spelled) { return none }
-    open_folder(spelled)
-  } catch io.Error(e) {
-    fail Problem.of(e)
-  }
+  folder = folder_of(map)
+  if is_made(folder) { open_folder(folder) } else { none }
+}
+
+fn is_made(folder: Path) -> Bool {
+  io.exists(folder) catch e { fail Problem.of(e) }
 }
 
 fn open_folder(spelled: Path) -> Journal {
-  check_private(spelled)
+  {
+    check_private(spelled)
 
-  // The command keeps this folder, even if a link on the way to it is moved.
-  folder = token_map.without_links(spelled)
+    // The command keeps this folder, even if a link on the way to it is moved.
+    folder = token_map.without_links(spelled)
 
-  // An earlier run may have been killed before it made the folder durable.
-  io.sync_parent(folder)
-  Journal { folder, lock: lock(io.Folder.open_to_edit(folder)) }
+    // An earlier run may have been killed before it made the folder durable.
+    io.sync_parent(folder)
+    Journal { folder, lock: lock(io.Folder.open_to_edit(folder)) }
+  } catch io.Error(e) {
+    fail Problem.of(e)
+  }
 }
 
 // Runs `look` while no rotation is changing the files. It gets none if the map has no journal yet.
 pub fn while_still<T: Owned>(map: TokenMap, look: fn(read Journal?) -> T fails Problem) -> T {
   folder = folder_of(map)
   {
-    if io.exists(folder) {
+    if is_made(folder) {
       check_private(folder)
       return look(Journal { folder, lock: lock(io.Folder.open_to_read(folder), shared: true) })
     }
 
     // There's nothing to lock, so make sure afterward that no first rotation began meanwhile.
     seen = look(none)
-    if io.exists(folder) { fail busy() }
+    if is_made(folder) { fail busy() }
     seen
   } catch io.Error(e) {
     fail Problem.of(e)

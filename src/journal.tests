@@ -21,10 +21,10 @@ fn on_machine(work: fn(TokenMap) fails Problem | io.Error) {
 test "a rotation is remembered until it's forgotten, in a private file" {
   on_machine(map => {
     rotation = Rotation { old_tokens: tokens("a b"), new_token: one_token("c") }
-    open_to_edit(map).record("billing", rotation)
+    open_or_make(map).record("billing", rotation)
     expect file_details.metadata("map.json.rotations/billing", false)?.mode == 0o600
 
-    journal = open_to_edit(map)
+    journal = open_or_make(map)
     expect journal.unfinished("billing") == rotation and journal.unfinished("audit") is none
     journal.forget("billing")
     expect journal.unfinished("billing") is none
@@ -61,14 +61,14 @@ test "the tokens that are read back are those that were recorded" (
       returning,
     }
 
-    open_to_edit(map).record("billing", rotation)
-    expect open_to_edit(map).unfinished("billing") == rotation
+    open_or_make(map).record("billing", rotation)
+    expect open_or_make(map).unfinished("billing") == rotation
   })
 }
 
 test "a thousand old tokens are all read back, and aren't mixed with another rotation's" {
   on_machine(map => {
-    journal = open_to_edit(map)
+    journal = open_or_make(map)
     old_tokens = List.filled_by(1000, at => one_token("old-{at}"))
     large = Rotation { old_tokens, new_token: Token.generate() }
     small = Rotation { old_tokens: tokens("a"), new_token: Token.generate() }
@@ -80,7 +80,7 @@ test "a thousand old tokens are all read back, and aren't mixed with another rot
 
 test "a damaged entry is neither quoted nor taken for a missing one" {
   on_machine(map => {
-    journal = open_to_edit(map)
+    journal = open_or_make(map)
     io.save(
       "map.json.rotations/billing",
       each(
@@ -100,8 +100,8 @@ test "a damaged entry is neither quoted nor taken for a missing one" {
 
 test "only one command at a time has the journal" {
   on_machine(map => {
-    _first = open_to_edit(map)
-    expect open_to_edit(map) fails Problem {
+    _first = open_or_make(map)
+    expect open_or_make(map) fails Problem {
       message: "another retoken is using this map",
       details: [],
     }
@@ -110,22 +110,22 @@ test "only one command at a time has the journal" {
 
 test "a named journal isn't opened while a rotation has the one beside the map" {
   on_machine(map => {
-    _first = open_to_edit(map)
-    expect open_to_edit(TokenMap { ..map, journal: "state" }) fails Problem { .. }
+    _first = open_or_make(map)
+    expect open_or_make(TokenMap { ..map, journal: "state" }) fails Problem { .. }
     expect not io.exists("state")
   })
 }
 
 test "a folder that others can use is refused" {
   on_machine(map => {
-    _ = open_to_edit(map)
+    _ = open_or_make(map)
     mode = each(0o770, 0o740, 0o720, 0o710, 0o704, 0o702, 0o701)
     open_to_others("map.json.rotations", each(Opening.mode(mode), :owner, :link))
     refusal = Problem {
       message: "map.json.rotations has to be a folder that only this user can open",
     }
 
-    expect open_to_edit(map) fails refusal
+    expect open_or_make(map) fails refusal
     expect while_still(map, _ => true) fails refusal
   })
 }

@@ -96,7 +96,7 @@ spec fn is_for(job: Job, map: TokenMap, name: Str) -> Bool {
 
 fn run(command: Command) -> u8 {
   claim if command is not :rotate(_, _, _) {
-    rotate.run never called and journal.open_to_edit never called
+    rotate.run never called and journal.open_or_make never called
   }
 
   claim if command is not :undo(_, _, _) { undo.run never called }

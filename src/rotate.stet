@@ -1,6 +1,6 @@
 // The rotate command.
 import ./job { Job }
-import ./journal { Journal, open_to_edit }
+import ./journal { Journal, open_or_make }
 import ./obstacle { Obstacle }
 import ./phases { CallerMargins, Origin, Rotation, Step }
 import ./problem { Problem }
@@ -81,7 +81,7 @@ pub fn run(job: Job) {
 
   claim if succeeds { Journal.forget returned _ }
 
-  journal = open_to_edit(job.map)
+  journal = open_or_make(job.map)
   left = journal.unfinished(job.group.name)
   if left is some(unfinished) and unfinished.is_undoing {
     fail Problem { message: "its undo has begun, so run undo to finish that first" }

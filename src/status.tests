@@ -277,7 +277,7 @@ test "however tokens share lists, status says of each what a rotation would find
     main_host().run_function(() => {
       {
         map = token_map.load("map.json")
-        opened = journal.open_to_edit(map)
+        opened = journal.open_or_make(map)
         for at, token in tokens { put_progress(opened, "t{at}", token.progress) }
         findings = examine_all(map, opened)
         expect findings.size == tokens.size
