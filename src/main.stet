@@ -24,9 +24,10 @@ claim never uses reload.confirm except [Job.save_and_reload]
 claim never uses Job.save_and_reload except [rotate.take_step, undo.take_step]
 claim never uses rotate.take_step except [rotate.take_all_steps]
 claim never uses rotate.take_all_steps except [rotate.run]
+claim never uses rotate.begin except [rotate.run]
 claim never uses undo.take_step except [undo.take_all_steps]
 claim never uses undo.take_all_steps except [undo.run]
-claim never uses journal.Journal.record except [rotate.run, rotate.take_step, undo.run]
+claim never uses journal.Journal.record except [rotate.begin, rotate.take_step, undo.run]
 claim never uses journal.Journal.forget except [rotate.run, undo.run]
 claim never uses programs except [reload.confirm]
 

@@ -13,54 +13,22 @@ import ./token_map { Group, Service }
 
 // Starts a rotation of the job's token or resumes the unfinished one, and takes it to its end.
 pub fn run(job: Job) {
-  // The tokens are in the journal before any settings file changes.
+  // The steps go by the rotation that was put in the journal, before any settings file changes.
   claim before take_all_steps(given, rotation, _) {
-    last Journal.record(_, name, recorded) returned _
-      and name == job.group.name
-      and recorded == rotation
+    last begin(asked, _) returned begun
+      and identical(asked, job)
       and identical(given, job)
+      and rotation == begun
   }
 
-  // A restart goes on with the journal's tokens. New ones are only planned if it has none. All
-  // that's added later is the note of a withdrawal.
-  claim before Journal.record(_, _, rotation) {
-    (any Journal.unfinished(_, name) returned kept {
-      name == job.group.name
-        and if kept is some(left) {
-          differ_only_in_margins(left, rotation)
-        } else {
-          any plan(_, _) returned planned { differ_only_in_margins(planned, rotation) }
-        }
-    })
-      or any Journal.record(_, _, earlier) returned _ {
-        rotation == Rotation { ..earlier, may_have_withdrawn: true }
-      }
-  }
-
-  // Once an undo has begun, nothing is recorded or printed, and so no step is taken.
-  claim before Journal.record(_, _, rotation) { not rotation.is_undoing }
+  // Nothing is printed if an undo has begun, or if the first look at the files found a caller with
+  // neither an old token nor the new one. The same goes for `begin`'s record, and so for the steps.
   claim before report.progress(_, _) {
-    Journal.record returned _
-      or (last Journal.unfinished(_, _) returned some(kept) and not kept.is_undoing)
-  }
-
-  // Nothing is saved, run or printed unless the first look at the files found every caller on an
-  // old token or the new one.
-  claim before Journal.record(_, _, rotation) {
-    Journal.record returned _
-      or (last survey.inspect(_, _) returned seen
-        and phases.knows_every_caller(rotation, seen.holdings))
-  }
-
-  claim before report.progress(_, _) {
-    Journal.record returned _
-      or (last survey.inspect(_, _) returned seen
-        and last Journal.unfinished(_, _) returned some(kept)
+    begin returned _
+      or (last Journal.unfinished(_, _) returned some(kept)
+        and not kept.is_undoing
+        and last survey.inspect(_, _) returned seen
         and phases.knows_every_caller(kept, seen.holdings))
-  }
-
-  claim before plan(_, found) {
-    last survey.inspect(_, _) returned seen and identical(found, seen)
   }
 
   // Here and in each step, it's this token's files that are read.
@@ -74,14 +42,61 @@ pub fn run(job: Job) {
   // The tokens stay in the journal until every step is taken, and the files show it's finished.
   claim before Journal.forget(_, name) {
     name == job.group.name
-      and last take_all_steps(_, rotation, _) returned _
+      and last begin(_, _) returned begun
+      and take_all_steps returned _
       and last survey.inspect(_, _) returned seen
-      and phases.is_finished(rotation, seen.holdings)
+      and phases.is_finished(begun, seen.holdings)
   }
 
   claim if succeeds { Journal.forget returned _ }
 
   journal = open_or_make(job.map)
+  var rotation = begin(job, journal)
+  take_all_steps(job, edit rotation, journal)
+
+  ended = job.refreshed()
+  if rotation.phase(survey.inspect(ended.map, ended.group).holdings) is not :all_saved {
+    fail Problem { message: "a file was changed back during the rotation" }
+  }
+
+  journal.forget(job.group.name)
+  report.progress(job.group.name, "rotated")
+}
+
+// Returns the unfinished rotation or else a new one, once it's safely in the journal.
+fn begin(job: Job, journal: Journal) -> Rotation {
+  claim if succeeds {
+    any Journal.record(_, name, recorded) returned _ {
+      name == job.group.name and recorded == result
+    }
+  }
+
+  claim Journal.record.calls.size <= 1
+
+  // A restart goes on with the journal's tokens. New ones are only planned if it has none.
+  claim before Journal.record(_, _, rotation) {
+    any Journal.unfinished(_, name) returned kept {
+      name == job.group.name
+        and if kept is some(left) {
+          differ_only_in_margins(left, rotation)
+        } else {
+          any plan(_, _) returned planned { differ_only_in_margins(planned, rotation) }
+        }
+    }
+  }
+
+  // Nothing is recorded once an undo has begun.
+  claim before Journal.record(_, _, rotation) { not rotation.is_undoing }
+
+  // Nor unless the files have every caller on an old token or the new one.
+  claim before Journal.record(_, _, rotation) {
+    last survey.inspect(_, _) returned seen and phases.knows_every_caller(rotation, seen.holdings)
+  }
+
+  claim before plan(_, found) {
+    last survey.inspect(_, _) returned seen and identical(found, seen)
+  }
+
   left = journal.unfinished(job.group.name)
   if left is some(unfinished) and unfinished.is_undoing {
     fail Problem { message: "its undo has begun, so run undo to finish that first" }
@@ -91,7 +106,7 @@ pub fn run(job: Job) {
   var rotation = if left is some(unfinished) {
     check_resumable(unfinished, job.group, found, journal.path_of(job.group.name))
     report.progress(job.group.name, "resuming at {unfinished.phase(found.holdings).title}")
-    copy unfinished
+    unfinished
   } else {
     check_no_overlap(journal, found)
     plan(job.group, found)
@@ -101,15 +116,7 @@ pub fn run(job: Job) {
 
   // A resumed rotation is recorded again, since the first run may have ended before its sync.
   journal.record(job.group.name, rotation)
-  take_all_steps(job, rotation, journal)
-
-  ended = job.refreshed()
-  if rotation.phase(survey.inspect(ended.map, ended.group).holdings) is not :all_saved {
-    fail Problem { message: "a file was changed back during the rotation" }
-  }
-
-  journal.forget(job.group.name)
-  report.progress(job.group.name, "rotated")
+  rotation
 }
 
 spec fn differ_only_in_margins(one: Rotation, other: Rotation) -> Bool {
@@ -195,7 +202,7 @@ fn plan(group: Group, found: Survey) -> Rotation {
 
 // A resumed rotation takes every step too. That saves only the files that still need it, but runs
 // each reload check again, because a saved file doesn't show that its service has reloaded.
-fn take_all_steps(job: Job, rotation: Rotation, journal: Journal) {
+fn take_all_steps(job: Job, edit rotation: Rotation, journal: Journal) {
   // No caller is switched until every receiver has confirmed a reload with the new token.
   claim before take_step(_, _, step, _) {
     if step is :switch(_) {
@@ -211,13 +218,15 @@ fn take_all_steps(job: Job, rotation: Rotation, journal: Journal) {
   }
 
   // Each step goes by the map and the links as they are when it begins.
-  claim before take_step(given, its_rotation, _, _) {
+  claim before take_step(given, _, _, _) {
     last Job.refreshed(first) returned fresh
       and identical(first, job)
       and identical(given, fresh)
-      and its_rotation == rotation
       and Job.refreshed.calls.size > take_step.calls.size
   }
+
+  // It's the same rotation throughout. All that's added is the note of a withdrawal.
+  claim before take_step(_, given, _, _) { gains_only_the_note(old rotation, given) }
 
   claim if succeeds {
     (every at in 0..job.group.callers.size { take_step(step: :switch(at)) returned _ })
@@ -227,25 +236,29 @@ fn take_all_steps(job: Job, rotation: Rotation, journal: Journal) {
   }
 
   for receiver in 0..job.group.receivers.size {
-    take_step(job.refreshed(), rotation, :add(receiver), journal)
+    take_step(job.refreshed(), edit rotation, :add(receiver), journal)
   }
 
   for caller in 0..job.group.callers.size {
-    take_step(job.refreshed(), rotation, :switch(caller), journal)
+    take_step(job.refreshed(), edit rotation, :switch(caller), journal)
   }
 
   for receiver in 0..job.group.receivers.size {
-    take_step(job.refreshed(), rotation, :withdraw(receiver), journal)
+    take_step(job.refreshed(), edit rotation, :withdraw(receiver), journal)
   }
 }
 
-fn take_step(job: Job, rotation: Rotation, step: Step, journal: Journal) {
+spec fn gains_only_the_note(was: Rotation, now: Rotation) -> Bool {
+  now == was or now == Rotation { ..was, may_have_withdrawn: true }
+}
+
+fn take_step(job: Job, edit rotation: Rotation, step: Step, journal: Journal) {
   // What's saved locks nobody out, going by what the files held just before.
   claim before SettingsFile.save(file, tokens) {
     last survey.inspect(_, _) returned seen
       and last Rotation.after(asked, planned_step, was) returned planned
       and was == seen.holdings
-      and asked == rotation
+      and asked == old rotation
       and planned_step == step
       and phases.locks_nobody_out(seen.holdings, planned)
       and tokens == planned.tokens_for(step.target())
@@ -255,9 +268,9 @@ fn take_step(job: Job, rotation: Rotation, step: Step, journal: Journal) {
 
   // No file gains a token but the new one, or loses one but an old one. Adding loses none.
   claim before SettingsFile.save(file, tokens) {
-    (every token in tokens { file.tokens.has(token) or token == rotation.new_token })
+    (every token in tokens { file.tokens.has(token) or token == (old rotation).new_token })
       and every token in file.tokens {
-        tokens.has(token) or (step is not :add(_) and rotation.old_tokens.has(token))
+        tokens.has(token) or (step is not :add(_) and (old rotation).old_tokens.has(token))
       }
   }
 
@@ -271,11 +284,17 @@ fn take_step(job: Job, rotation: Rotation, step: Step, journal: Journal) {
   // That's all that a step notes, and only if it's about to withdraw one.
   claim before Journal.record(_, name, recorded) {
     name == job.group.name
-      and recorded == Rotation { ..rotation, may_have_withdrawn: true }
+      and recorded == Rotation { ..old rotation, may_have_withdrawn: true }
       and step is :withdraw(at)
       and last survey.inspect(_, _) returned seen
       and Rotation.after returned _
-      and any token in seen.holdings.receivers[at].listed { rotation.old_tokens.has(token) }
+      and any token in seen.holdings.receivers[at].listed { (old rotation).old_tokens.has(token) }
+  }
+
+  // The rotation goes on just as it was last recorded.
+  claim gains_only_the_note(old rotation, rotation)
+  claim if succeeds {
+    rotation.may_have_withdrawn == ((old rotation).may_have_withdrawn or Journal.record returned _)
   }
 
   // A step only counts once its own service has confirmed a reload, after the save.
@@ -295,8 +314,11 @@ fn take_step(job: Job, rotation: Rotation, step: Step, journal: Journal) {
   next = rotation.after(step, found.holdings) catch obstacle { fail obstacle.explain(job.group) }
 
   file = found.file_for(step.target())
+
+  // The note comes before the save, so that no kill can leave a withdrawal that an undo won't see.
   if step is :withdraw(_) and file.tokens.any(token => rotation.old_tokens.has(token)) {
-    journal.record(job.group.name, Rotation { ..rotation, may_have_withdrawn: true })
+    rotation.may_have_withdrawn = true
+    journal.record(job.group.name, rotation)
   }
 
   tokens = next.tokens_for(step.target())
