@@ -7,7 +7,7 @@ limits src/main.stet
   may run anything
   only src/token_map may use system.any_path
   only src/reload may use programs, exec.any_program
-  only src/journal, src/settings_file may use files except files.read
+  only src/journal, src/replacement may use files except files.read
   // A token's text is only needed to write it to its files.
   only src/journal, src/syntax may use src/token.Token.expose
   only src/main, src/report may use Console

@@ -1,14 +1,13 @@
 // A service's settings file on the disk.
-import backoff
 import file_changes
 import file_details
 import io
-import system
 import unix
 import ./problem { Problem }
+import ./replacement { PermissionsNotKept }
 import ./syntax { Margins }
 import ./token { Token }
-import ./token_map { Place, Service }
+import ./token_map { Service }
 
 // A file as it was when it was read.
 pub type SettingsFile {
@@ -113,9 +112,9 @@ fn SettingsFile.contents(self) -> [u8] {
 // caller that's switched back is given the margins that its token had.
 pub fn SettingsFile.save(self, tokens: [Token], margins: Margins? = none) -> Bool {
   // What's written goes to the service's own file, and reads back as these tokens.
-  claim before replace_file(service, was, contents) {
+  claim before replacement.replace_file(place, was, contents) {
     @snapshot.bytes == was
-      and service == @service
+      and place == @service.place
       and syntax.read(contents, @service.place.key) == tokens
   }
 
@@ -126,178 +125,51 @@ pub fn SettingsFile.save(self, tokens: [Token], margins: Margins? = none) -> Boo
         and io.sync(@service.place.path()) returned _
         and io.sync_parent(@service.place.path()) returned _
     } else {
-      result and replace_file returned _
+      result and replacement.replace_file returned _
     }
   }
 
   // It makes no backup, or any other file.
-  claim never uses files except [replace_file, file_changes.remove_temps, io.sync, io.sync_parent]
+  claim never uses files except [
+    replacement.replace_file,
+    file_changes.remove_temps,
+    io.sync,
+    io.sync_parent,
+  ]
 
-  path = @service.place.path()
   {
     if tokens == @tokens {
-      remove_temporaries(@service)
-
-      // An earlier run may have been killed between its rename and its sync.
-      io.sync(path)
-      io.sync_parent(path)
+      replacement.keep_file(@service.place)
       return false
     }
 
-    // Only root can give the new file to its owner, whose service might then be unable to read it.
-    if Process.user() != @owner and Process.user() != root {
-      fail problem(@service, "it belongs to another user, and only root can keep it theirs")
-    }
-
+    @check_owner()
     edited = if margins is some(dropped) and tokens is [token] {
       syntax.write_back(@contents(), @service.place.key, token, dropped)
     } else {
       syntax.write(@contents(), @service.place.key, tokens)
     }
 
-    replace_file(@service, @contents(), edited)
+    replacement.replace_file(@service.place, @contents(), edited)
     true
   } catch e {
     fail match e {
       io.Error(error) => problem(@service, "it couldn't be saved: {error.reason}")
+      PermissionsNotKept(_) =>
+        problem(@service, "it couldn't be saved with the same owner, group and permissions")
       syntax.Flaw(flaw) => problem(@service, flaw.message)
       Problem(other) => other
     }
   }
 }
 
-// The library's saves go ahead even if they can't keep a file's owner or mode. So this takes the
-// same steps, and looks at the new file before that gets the old one's name.
-fn replace_file(service: Service, was: [u8], contents: [u8]) {
-  // It's a draft of the service's own file that's given these contents.
-  claim before Disk.open_to_change(at) { at is :path(to) and to == service.place.path() }
-  claim before start_draft(_, place) { place == service.place }
-  claim before io.File.add(to, written) {
-    written == contents and any start_draft(_, _) returned draft { identical(to, draft) }
+// `replace_file` refuses any new file that didn't get the old one's owner, but only after making
+// it, and it can't say why. This catches the usual cause first, and names it. It also refuses a
+// user other than root who has been given CAP_CHOWN.
+fn SettingsFile.check_owner(self) {
+  if Process.user() != @owner and Process.user() != root {
+    fail problem(@service, "it belongs to another user, and only root can keep it theirs")
   }
-
-  // The new file is whole and durable first, and the old one still holds what was read from it.
-  claim before Disk.publish(_, _, _) {
-    io.File.add.calls.size == 1
-      and io.File.add returned _
-      and io.File.sync returned _
-      and last io.read(from, _) returned now
-      and from == service.place.path()
-      and now == was
-  }
-
-  // The two were found to have the same permissions.
-  claim before Disk.publish(published, _, _) {
-    last permissions_at(of) returned replaced
-      and of == service.place.path()
-      and last check_draft(_, draft, wanted) returned _
-      and identical(draft.handle, published)
-      and wanted == replaced
-  }
-
-  claim if succeeds {
-    Disk.publish returned :done and io.sync_parent(service.place.path()) returned _
-  }
-
-  // The draft is the only file that it makes or changes.
-  claim never uses files except [
-    files.read,
-    Disk.open_to_change,
-    Disk.draft_in_turn,
-    io.File.add,
-    file_details.set_metadata,
-    io.File.sync,
-    Disk.publish,
-    Disk.unlink,
-    io.sync_parent,
-  ]
-
-  path = service.place.path()
-  folder = match Disk.open_to_change(:path(path)) {
-    :ok(opened) => opened
-    :failed(reason) => fail io.error(path, reason)
-  }
-
-  draft = start_draft(folder, service.place)
-  {
-    // A draft inherits all but the special bits. Those come last, since a write may clear them.
-    wanted = permissions_at(path)
-    check_draft(service, draft, Permissions { ..wanted, mode: wanted.mode & ~special_bits })
-    draft.add(contents)
-    if (wanted.mode & special_bits) != 0 { file_details.set_metadata(draft, mode: wanted.mode) }
-    draft.sync()
-
-    check_draft(service, draft, wanted)
-    if io.read(path) != was or permissions_at(path) != wanted { fail io.error(path, :changed) }
-    match Disk.publish(draft.handle, false, false) {
-      :done => {}
-      :failed(reason) => fail io.error(path, reason)
-      :canceled => fail io.error(path, :canceled)
-      else => fail io.error(path, :other)
-    }
-  } catch e {
-    _ = Disk.unlink(draft.handle)
-    fail e
-  }
-
-  io.sync_parent(path)
-}
-
-// An empty, hidden file beside this one. Saves take turns to have it, even those of other maps.
-fn start_draft(folder: system.OpenFile, place: Place) -> io.File {
-  name = system.raw_name_bytes(place.file.cut_last('/').1 else place.file)
-  var turns = backoff.Backoff.new(Int.max_value(), first_delay: 1ms, max_delay: 100ms)
-  loop {
-    match Disk.draft_in_turn(folder, name, :writable, none) {
-      :ok(handle) => return io.File.of(handle, place.file)
-      :failed(reason) => if reason is not :busy or not turns.wait() {
-        fail io.error(place.path(), reason)
-      }
-    }
-  }
-}
-
-data Permissions { user: Int, group: Int, mode: Int, acl: List<u8>? }
-
-// Set-user-ID, set-group-ID and sticky.
-const special_bits = 0o7000
-
-fn permissions_of(file: io.File) -> Permissions {
-  claim if succeeds {
-    any file_details.metadata_of<io.File>(asked) returned found {
-      identical(asked, file)
-        and (result.user, result.group, result.mode) == (found.user, found.group, found.mode)
-    }
-  }
-
-  metadata = file_details.metadata_of(file)
-  acl: List<u8>? = match FileInfo.get_attribute(file.handle, "system.posix_acl_access") {
-    :ok(entries) => entries
-    :failed(:missing | :unsupported) => none
-    :failed(reason) => fail file.error(reason)
-  }
-
-  Permissions { user: metadata.user, group: metadata.group, mode: metadata.mode, acl }
-}
-
-fn permissions_at(path: Path) -> Permissions {
-  permissions_of(file_details.open_regular_file(path))
-}
-
-fn check_draft(service: Service, draft: io.File, wanted: Permissions) {
-  claim if succeeds {
-    any permissions_of(asked) returned found { identical(asked, draft) and found == wanted }
-  }
-
-  if permissions_of(draft) != wanted {
-    fail problem(service, "it couldn't be saved with the same owner, group and permissions")
-  }
-}
-
-// A save removes what a killed one left, but there's no save if someone has made its edit by hand.
-fn remove_temporaries(service: Service) {
-  // Someone else may keep the file up to date, in a folder that this user can't list.
-  _ = file_changes.remove_temps(service.place.folder()) catch io.Error { reason: :denied, .. } { 0 }
 }
 
 pub fn problem(service: Service, reason: Str) -> Problem {

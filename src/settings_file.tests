@@ -2,7 +2,7 @@ import system { FakeDisk }
 import tasks
 import unix { FakeProcess }
 import ./helpers { tokens }
-import ./token_map { Spelling }
+import ./token_map { Place, Spelling }
 
 with Fs, Disk, FileInfo, FileControl = FakeDisk.new(), Process = FakeProcess.new()
 
