@@ -5,10 +5,8 @@ import ./phases { Rotation }
 import ./problem { Problem }
 import ./reload
 import ./report
-import ./settings_file { SettingsFile }
+import ./settings_file { Change, SettingsFile }
 import ./survey { Survey }
-import ./syntax { Margins }
-import ./token { Token }
 import ./token_map { Group, TokenMap }
 
 pub type Kind = rotation | undo
@@ -41,15 +39,14 @@ pub fn Job.refreshed(self) -> Job {
 pub fn Job.save_and_reload(
   self,
   file: SettingsFile,
-  tokens: [Token],
-  margins: Margins?,
+  change: Change,
   found: Survey,
   rotation: Rotation,
   journal: Journal,
   describe: fn(Bool) -> Text,
 ) {
   // A save that changes nothing still syncs the file, which the next steps rely on.
-  was_saved = file.save(tokens, margins)
+  was_saved = file.save(change)
   reload.confirm(file.service, @map.folder, @timeout) catch failure {
     fail failed_check.explain(failure, @map, found, rotation, journal)
   }

@@ -6,7 +6,7 @@ import ./phases { CallerMargins, Origin, Rotation, Step }
 import ./problem { Problem }
 import ./reload
 import ./report
-import ./settings_file { SettingsFile }
+import ./settings_file { Change, SettingsFile }
 import ./survey { Survey }
 import ./token { Token }
 import ./token_map { Group, Service }
@@ -254,20 +254,21 @@ spec fn gains_only_the_note(was: Rotation, now: Rotation) -> Bool {
 
 fn take_step(job: Job, edit rotation: Rotation, step: Step, journal: Journal) {
   // What's saved locks nobody out, going by what the files held just before.
-  claim before SettingsFile.save(file, tokens) {
+  claim before SettingsFile.save(file, change) {
     last survey.inspect(_, _) returned seen
       and last Rotation.after(asked, planned_step, was) returned planned
       and was == seen.holdings
       and asked == old rotation
       and planned_step == step
       and phases.locks_nobody_out(seen.holdings, planned)
-      and tokens == planned.tokens_for(step.target())
+      and change.tokens() == planned.tokens_for(step.target())
       and file.service == service_for(job.group, step)
       and file.tokens == seen.holdings.tokens_for(step.target())
   }
 
   // No file gains a token but the new one, or loses one but an old one. Adding loses none.
-  claim before SettingsFile.save(file, tokens) {
+  claim before SettingsFile.save(file, change) {
+    tokens = change.tokens()
     (every token in tokens { file.tokens.has(token) or token == (old rotation).new_token })
       and every token in file.tokens {
         tokens.has(token) or (step is not :add(_) and (old rotation).old_tokens.has(token))
@@ -275,9 +276,9 @@ fn take_step(job: Job, edit rotation: Rotation, step: Step, journal: Journal) {
   }
 
   // No list loses a token until the journal says that this may have happened.
-  claim before SettingsFile.save(file, tokens) {
+  claim before SettingsFile.save(file, change) {
     step is :switch(_)
-      or (every token in file.tokens { tokens.has(token) })
+      or (every token in file.tokens { change.tokens().has(token) })
       or Journal.record returned _
   }
 
@@ -321,8 +322,8 @@ fn take_step(job: Job, edit rotation: Rotation, step: Step, journal: Journal) {
     journal.record(job.group.name, rotation)
   }
 
-  tokens = next.tokens_for(step.target())
-  job.save_and_reload(file, tokens, none, found, rotation, journal, saved => describe(step, saved))
+  change = Change.set(next.tokens_for(step.target()))
+  job.save_and_reload(file, change, found, rotation, journal, saved => describe(step, saved))
 }
 
 spec fn service_for(group: Group, step: Step) -> Service? {

@@ -17,6 +17,20 @@ pub type SettingsFile {
   owner: Int,
 }
 
+// What a save does to a setting.
+pub type Change =
+  | set(tokens: List<Token>)
+  // Reverses a caller's switch, with the blanks that its token had before.
+  | put_back(token: Token, dropped: Margins)
+
+// What the setting holds afterward.
+pub fn Change.tokens(self) -> List<Token> {
+  match self {
+    :set(tokens) => tokens
+    :put_back(token, _) => [token]
+  }
+}
+
 const others_read_or_write = 0o006
 const root = 0
 
@@ -107,20 +121,19 @@ fn SettingsFile.contents(self) -> [u8] {
   @snapshot.bytes else panic("a missing file is never read")
 }
 
-// Makes the file hold these tokens, atomically and durably. Returns false if it already held them.
-// Fails if someone has edited it since it was read, or if its owner or permissions can't be kept. A
-// caller that's switched back is given the margins that its token had.
-pub fn SettingsFile.save(self, tokens: [Token], margins: Margins? = none) -> Bool {
-  // What's written goes to the service's own file, and reads back as these tokens.
+// Makes the change, atomically and durably. Returns false if the file already held its tokens.
+// Fails if someone has edited it since it was read, or if its owner or permissions can't be kept.
+pub fn SettingsFile.save(self, change: Change) -> Bool {
+  // What's written goes to the service's own file, and reads back as the change's tokens.
   claim before replacement.replace_file(place, was, contents) {
     @snapshot.bytes == was
       and place == @service.place
-      and syntax.read(contents, @service.place.key) == tokens
+      and syntax.read(contents, @service.place.key) == change.tokens()
   }
 
   // It only succeeds once the file has been replaced, or already had them and has been synced.
   claim if succeeds {
-    if tokens == @tokens {
+    if change.tokens() == @tokens {
       not result
         and io.sync(@service.place.path()) returned _
         and io.sync_parent(@service.place.path()) returned _
@@ -138,16 +151,16 @@ pub fn SettingsFile.save(self, tokens: [Token], margins: Margins? = none) -> Boo
   ]
 
   {
-    if tokens == @tokens {
+    if change.tokens() == @tokens {
       replacement.keep_file(@service.place)
       return false
     }
 
     @check_owner()
-    edited = if margins is some(dropped) and tokens is [token] {
-      syntax.write_back(@contents(), @service.place.key, token, dropped)
-    } else {
-      syntax.write(@contents(), @service.place.key, tokens)
+    edited = match change {
+      :set(tokens) => syntax.write(@contents(), @service.place.key, tokens)
+      :put_back(token, dropped) =>
+        syntax.write_back(@contents(), @service.place.key, token, dropped)
     }
 
     replacement.replace_file(@service.place, @contents(), edited)

@@ -19,7 +19,7 @@ test "a save doesn't overwrite an edit that was made since the file was read" {
   io.save_private("api", "PORT=80\nK=a\n")
   file = read(api())
   io.save("api", "PORT=81\nK=a\n")
-  expect file.save(tokens("a b")) fails Problem { .. }
+  expect file.save(:set(tokens("a b"))) fails Problem { .. }
   expect io.read_text("api") == "PORT=81\nK=a\n"
 }
 
@@ -27,7 +27,7 @@ test "two saves of one file at the same time don't both succeed" {
   io.save_private("api", "K=a\n")
   (file, lists) = (read(api()), ["a b", "a c"])
   saved = simulate(only: [], () => {
-    tasks.map_index(2, at => file.save(tokens(lists[at])) catch _ { false })
+    tasks.map_index(2, at => file.save(:set(tokens(lists[at]))) catch _ { false })
   })
 
   expect saved.count(was_saved => was_saved) == 1
@@ -37,7 +37,7 @@ test "two saves of one file at the same time don't both succeed" {
 test "a file that a killed run saved, but didn't sync, is synced before it's relied on" {
   io.save_private("api", "K=a\n")
   io.save("api", "K=a,b\n", durable: false)
-  expect not read(api()).save(tokens("a b"))
+  expect not read(api()).save(:set(tokens("a b")))
   Disk.restart(each(0..10))
   expect io.read_text("api") == "K=a,b\n"
 }
@@ -51,12 +51,12 @@ test "a save keeps the file's owner, or else is refused" {
   (Process.own_user, Fs.user, Fs.group) = (user, user, 50)
 
   if user == colleague {
-    expect read(api()).save(tokens("a b")) fails Problem {
+    expect read(api()).save(:set(tokens("a b"))) fails Problem {
       message: "api: it belongs to another user, and only root can keep it theirs",
       details: [],
     }
   } else {
-    expect read(api()).save(tokens("a b"))
+    expect read(api()).save(:set(tokens("a b")))
   }
 
   expect io.read_text("api") == if user == colleague { "K=a\n" } else { "K=a,b\n" }
@@ -81,7 +81,7 @@ test "whichever change to the disk fails, a save keeps the owner, the group and 
   failing = each(0..=20)
   start = Fs.changes_tried
   Fs.failing_changes = [failing]
-  was_saved = read(api()).save(tokens("a b")) catch _ { false }
+  was_saved = read(api()).save(:set(tokens("a b"))) catch _ { false }
   if failing == 20 { expect was_saved and Fs.changes_tried - start <= failing }
   expect io.read_text("api") == "K=a,b\n" or (io.read_text("api") == "K=a\n" and not was_saved)
   metadata = file_details.metadata("api", false) else panic("api is missing")

@@ -7,9 +7,8 @@ import ./problem { Problem }
 import ./reload
 import ./report
 import ./reversal { Reversal, Step }
-import ./settings_file { SettingsFile }
+import ./settings_file { Change, SettingsFile }
 import ./survey
-import ./syntax { Margins }
 import ./token { Token }
 import ./token_map { Group, Service }
 
@@ -128,21 +127,22 @@ fn take_all_steps(job: Job, undo: Reversal, journal: Journal) {
 
 fn take_step(job: Job, undo: Reversal, step: Step, journal: Journal) {
   // What's saved locks nobody out, going by what the files held just before.
-  claim before SettingsFile.save(file, tokens) {
+  claim before SettingsFile.save(file, change) {
     last survey.inspect(_, _) returned seen
       and last Reversal.after(asked, planned_step, was) returned planned
       and was == seen.holdings
       and asked == undo
       and planned_step == step
       and phases.locks_nobody_out(seen.holdings, planned)
-      and tokens == planned.tokens_for(step.target())
+      and change.tokens() == planned.tokens_for(step.target())
       and file.service == service_for(job.group, step)
       and file.tokens == seen.holdings.tokens_for(step.target())
   }
 
   // A list gains no token, and loses none but the new one, in the last phase. A caller's file only
   // changes from the new token to its own, and only if the receivers were asked to confirm.
-  claim before SettingsFile.save(file, tokens) {
+  claim before SettingsFile.save(file, change) {
+    tokens = change.tokens()
     new_token = undo.rotation.new_token
     match step {
       :confirm(_) => tokens == file.tokens
@@ -173,22 +173,15 @@ fn take_step(job: Job, undo: Reversal, step: Step, journal: Journal) {
   next = undo.after(step, found.holdings) catch obstacle { fail obstacle.explain(job.group) }
 
   file = found.file_for(step.target())
-  margins: Margins? = if step is :switch_back(_) {
-    undo.rotation.margins_of(file.service.spelling) else file.margins()
-  } else {
-    none
+  change: Change = match step {
+    :confirm(_) | :withdraw(_) => :set(next.tokens_for(step.target()))
+    :switch_back(at) => {
+      dropped = undo.rotation.margins_of(file.service.spelling) else file.margins()
+      :put_back(next.callers[at], dropped)
+    }
   }
 
-  tokens = next.tokens_for(step.target())
-  job.save_and_reload(
-    file,
-    tokens,
-    margins,
-    found,
-    undo.rotation,
-    journal,
-    saved => describe(step, saved),
-  )
+  job.save_and_reload(file, change, found, undo.rotation, journal, saved => describe(step, saved))
 }
 
 spec fn service_for(group: Group, step: Step) -> Service? {
