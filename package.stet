@@ -10,4 +10,6 @@ limits src/main.stet
   only src/journal, src/replacement may use files except files.read
   // A token's text is only needed to write it to its files.
   only src/journal, src/syntax may use src/token.Token.expose
+  // A settings file's bytes are only needed to edit it, and to find the tokens to hide.
+  only src/failed_check, src/settings_file may use src/settings_file.SettingsFile.contents
   only src/main, src/report may use Console

@@ -103,7 +103,7 @@ pub spec fn accepts_everyone(census: Census, group: Group) -> Bool {
 fn Census.tokens(self, service: Service) -> [Token] {
   match @settings.get(service.place) else panic("the service isn't in this map") {
     :found(tokens, _) => tokens
-    :refused(reason) => fail settings_file.problem(service, reason)
+    :refused(reason) => fail service.problem(reason)
   }
 }
 

@@ -1,14 +1,15 @@
 // Says why a reload check failed. A check may print any of the settings, so every token that the
 // map or the journal leads to is hidden, and not only the one that's being rotated.
+import io
 import ./journal { Journal }
 import ./phases { Rotation }
 import ./problem { Problem }
 import ./reload { Failure }
-import ./settings_file
 import ./survey { Survey }
+import ./syntax
 import ./tail { Tail }
 import ./token { Token }
-import ./token_map { TokenMap }
+import ./token_map { Service, TokenMap }
 
 // `found` is what the files held before the check, which may have changed them since.
 pub fn explain(
@@ -49,9 +50,26 @@ fn other_tokens(map: TokenMap, found: Survey, opened: Journal) -> List<Token> {
   latest = token_map.load(map.source) catch _ { map }
   before = Map.of(found.callers + found.receivers, file => (file.service.place.file, file))
   for place, service in Map.of(map.services() + latest.services(), each => (each.place, each)) {
-    if before.get(place.file) is some(file) { tokens += file.possible_tokens(place.key) }
-    tokens += settings_file.read_possible_tokens(service)
+    if before.get(place.file) is some(file) {
+      tokens += syntax.possible_tokens(file.contents(), place.key)
+    }
+
+    tokens += read_possible_tokens(service)
   }
 
   tokens
+}
+
+// What may be a token in the service's file, even one that `settings_file.read` refuses.
+fn read_possible_tokens(service: Service) -> List<Token> {
+  claim never uses files except [files.read]
+
+  path = service.place.path()
+  {
+    if io.stat(path)?.kind is not some(:file) { return [] }
+    syntax.possible_tokens(io.read(path), service.place.key)
+  } catch e {
+    if e.reason is :missing | :not_folder | :invalid { return [] }
+    fail service.problem("{e.reason}")
+  }
 }

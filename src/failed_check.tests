@@ -1,8 +1,9 @@
 // Checks that print tokens, on the simulated machine.
+import file_details
 import io
 import server/scenarios { CommandResult, remove_file, run_command, write_file }
 import ./helpers { entry, map_of, rotate_billing, undo_billing }
-import ./host { set_mode, text_of, write_private }
+import ./host { on_host, set_mode, text_of, write_private }
 import ./main
 
 with scenarios
@@ -139,5 +140,13 @@ test "nothing is shown if some tokens can't be known, and nothing is added if th
       == "  (its output may have tokens that can't be hidden: "
         + "/here/map.json.rotations/audit is damaged)\n"
     expect details("api", "echo ") == ""
+  })
+}
+
+test "a file that this user may not read isn't taken to have no tokens" {
+  with_tokens(() => {
+    on_host(() => file_details.chmod("log", 0o200))
+    expect details("api", "echo log-secret")
+      == "  (its output may have tokens that can't be hidden: log: access is denied)\n"
   })
 }

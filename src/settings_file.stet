@@ -52,15 +52,15 @@ pub fn read(service: Service) -> SettingsFile {
   path = service.place.path()
   {
     metadata = file_details.metadata(path, false) else fail io.error(path, :missing)
-    if metadata.kind is not :file { fail problem(service, "it isn't a regular file") }
+    if metadata.kind is not :file { fail service.problem("it isn't a regular file") }
 
     // A save's temporary file gets these same permissions.
     if (metadata.mode & others_read_or_write) != 0 {
-      fail problem(service, "every user may read or write it (try chmod o-rw)")
+      fail service.problem("every user may read or write it (try chmod o-rw)")
     }
 
     if metadata.links > 1 {
-      fail problem(service, "it has another hard link, which a save would leave with the old token")
+      fail service.problem("it has another hard link, which a save would leave with the old token")
     }
 
     snapshot = file_changes.snapshot(path)
@@ -69,30 +69,11 @@ pub fn read(service: Service) -> SettingsFile {
     SettingsFile { service, tokens, snapshot, owner: metadata.user }
   } catch e {
     fail match e {
-      io.Error(error) => problem(service, "{error.reason}")
-      syntax.Flaw(flaw) => problem(service, flaw.message)
+      io.Error(error) => service.problem("{error.reason}")
+      syntax.Flaw(flaw) => service.problem(flaw.message)
       Problem(other) => other
     }
   }
-}
-
-// What may be a token in the service's file, even one that `read` refuses.
-pub fn read_possible_tokens(service: Service) -> List<Token> {
-  claim never uses files except [files.read]
-
-  path = service.place.path()
-  {
-    if io.stat(path)?.kind is not some(:file) { return [] }
-    syntax.possible_tokens(io.read(path), service.place.key)
-  } catch e {
-    if e.reason is :missing | :not_folder | :invalid { return [] }
-    fail problem(service, "{e.reason}")
-  }
-}
-
-// The same for any key, in this file as it was when it was read.
-pub fn SettingsFile.possible_tokens(self, key: Text?) -> List<Token> {
-  syntax.possible_tokens(@contents(), key)
 }
 
 // The token in a caller's file.
@@ -105,7 +86,7 @@ pub fn SettingsFile.presented(self) -> Token {
 
 pub fn only_token(caller: Service, tokens: [Token]) -> Token {
   [token] =
-    tokens else fail problem(caller, "a caller should hold one token, and it has {tokens.size}")
+    tokens else fail caller.problem("a caller should hold one token, and it has {tokens.size}")
 
   token
 }
@@ -117,7 +98,8 @@ pub fn SettingsFile.margins(self) -> Margins {
   syntax.margins(@contents(), @service.place.key) catch _ { panic("its token has been read") }
 }
 
-fn SettingsFile.contents(self) -> [u8] {
+// These bytes have tokens in them, so package.stet says who may see them.
+pub fn SettingsFile.contents(self) -> [u8] {
   @snapshot.bytes else panic("a missing file is never read")
 }
 
@@ -167,10 +149,10 @@ pub fn SettingsFile.save(self, change: Change) -> Bool {
     true
   } catch e {
     fail match e {
-      io.Error(error) => problem(@service, "it couldn't be saved: {error.reason}")
+      io.Error(error) => @service.problem("it couldn't be saved: {error.reason}")
       PermissionsNotKept(_) =>
-        problem(@service, "it couldn't be saved with the same owner, group and permissions")
-      syntax.Flaw(flaw) => problem(@service, flaw.message)
+        @service.problem("it couldn't be saved with the same owner, group and permissions")
+      syntax.Flaw(flaw) => @service.problem(flaw.message)
       Problem(other) => other
     }
   }
@@ -181,10 +163,6 @@ pub fn SettingsFile.save(self, change: Change) -> Bool {
 // user other than root who has been given CAP_CHOWN.
 fn SettingsFile.check_owner(self) {
   if Process.user() != @owner and Process.user() != root {
-    fail problem(@service, "it belongs to another user, and only root can keep it theirs")
+    fail @service.problem("it belongs to another user, and only root can keep it theirs")
   }
-}
-
-pub fn problem(service: Service, reason: Str) -> Problem {
-  Problem { message: "{service.label}: {reason}" }
 }

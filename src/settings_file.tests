@@ -87,9 +87,3 @@ test "whichever change to the disk fails, a save keeps the owner, the group and 
   metadata = file_details.metadata("api", false) else panic("api is missing")
   expect (metadata.user, metadata.group, metadata.mode) == (user, group, mode)
 }
-
-test "a file that this user may not read isn't taken to have no tokens" {
-  io.save_private("api", "K=a\n")
-  file_details.chmod("api", 0o200)
-  expect read_possible_tokens(api()) fails Problem { message: "api: access is denied", details: [] }
-}

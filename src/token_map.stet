@@ -33,6 +33,8 @@ pub data Group { name: Text, callers: List<Service>, receivers: List<Service> }
 // their links resolved. `journal` is absolute too, but its links aren't resolved.
 pub data TokenMap { source: Path, file: Path, folder: Path, journal: Path?, groups: List<Group> }
 
+pub fn Service.problem(self, reason: Str) -> Problem { Problem { message: "{@label}: {reason}" } }
+
 pub fn Place.path(self) -> Path { system.any_path(@file) }
 
 pub fn Place.folder(self) -> Path { system.any_path("{@file.cut_last('/').0}/") }
