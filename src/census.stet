@@ -1,8 +1,10 @@
 // What all of a map's files hold, for a report on every token. Each setting is read once, however
 // many tokens share it.
-import ./phases { Holdings, Receiver }
+import ./phases { Holdings, Phase, Receiver, Rotation }
 import ./problem { Problem }
+import ./reversal
 import ./settings_file
+import ./survey
 import ./token { Token }
 import ./token_map { Group, Place, Service, TokenMap }
 
@@ -20,10 +22,8 @@ pub fn Census.of(map: TokenMap) -> Census {
 
   var census = Census { settings: read_settings(map), hold_ups: Map() }
   for group in map.groups {
-    _ = group.callers.map(caller => census.presented(caller)) catch problem {
-      for receiver in group.receivers { _ = census.hold_ups.get_or_insert(receiver.place, problem) }
-      continue
-    }
+    problem = census.first_bad_caller(group) else continue
+    for receiver in group.receivers { _ = census.hold_ups.get_or_insert(receiver.place, problem) }
   }
 
   census
@@ -42,10 +42,7 @@ fn read_settings(map: TokenMap) -> Map<Place, Setting> {
 }
 
 fn read_setting(service: Service) -> Setting {
-  file = settings_file.read(service) catch problem {
-    return :refused(problem.message.trim_prefix("{service.label}: "))
-  }
-
+  file = settings_file.read(service) catch refusal { return :refused(refusal.reason) }
   :found(file.tokens, Set.of(file.tokens))
 }
 
@@ -62,27 +59,75 @@ spec fn are_as_read(settings: Map<Place, Setting>) -> Bool {
   }
 }
 
-// Fails for a token whose rotation couldn't read its files, and with the same problem.
+// What's wrong with the first of the group's callers that doesn't present exactly one token.
+fn Census.first_bad_caller(self, group: Group) -> Problem? {
+  for caller in group.callers {
+    match @setting(caller) {
+      :found([_], _) => {}
+      :found(tokens, _) => return settings_file.not_one_token(caller, tokens.size)
+      :refused(reason) => return caller.problem(reason)
+    }
+  }
+
+  none
+}
+
+// Fails for a token whose rotation couldn't read its files, and with the same problem. The
+// questions below can only be asked about a group that has passed.
 pub fn Census.check(self, group: Group) {
-  for service in group.callers + group.receivers { _ = @tokens(service) }
-  for caller in group.callers { _ = @presented(caller) }
+  for service in group.callers + group.receivers {
+    if @setting(service) is :refused(reason) { fail service.problem(reason) }
+  }
+
+  if @first_bad_caller(group) is some(problem) { fail problem }
   for receiver in group.receivers {
     if @hold_ups.get(receiver.place) is some(problem) { fail problem }
   }
 }
 
-// A list may be long and shared by every token. So these holdings only say whether it has the
-// callers' tokens and those in `also`.
-pub fn Census.holdings(self, group: Group, also: [Token] = []) -> Holdings {
-  claim if succeeds {
-    result.callers.size == group.callers.size
-      and result.receivers.size == group.receivers.size
-      and phases.accepts_everyone(result) == accepts_everyone(self, group)
+// A line for each receiver that doesn't list a caller's token.
+pub fn Census.lockouts(self, group: Group) -> List<Text> {
+  claim result.is_empty() == @accepts_everyone(group)
+
+  var lines = List<Text>()
+  for caller in group.callers {
+    token = @presented(caller)
+    for receiver in group.receivers {
+      if not @lists(receiver, token) { lines.push(survey.describe_lockout(caller, receiver)) }
+    }
   }
+
+  lines
+}
+
+pub spec fn Census.accepts_everyone(self, group: Group) -> Bool {
+  every caller in group.callers {
+    @settings.get(caller.place) is some(:found([token], _)) and every receiver in group.receivers {
+      @settings.get(receiver.place) is some(:found(_, listed)) and listed.has(token)
+    }
+  }
+}
+
+pub fn Census.phase(self, group: Group, rotation: Rotation) -> Phase {
+  rotation.phase(@excerpt(group, rotation))
+}
+
+pub fn Census.can_undo(self, group: Group, rotation: Rotation) -> Bool {
+  _ = reversal.plan(rotation, group.callers, @excerpt(group, rotation)) catch _ { return false }
+  true
+}
+
+// A list may be long and shared by every token, so this only has the callers' tokens and the
+// rotation's. Nor does it say what other tokens' callers need. That's enough for the two questions
+// above, but a step that went by it would lock callers out, so it mustn't leave this module.
+fn Census.excerpt(self, group: Group, rotation: Rotation) -> Holdings {
+  claim result.callers.size == group.callers.size
+    and result.receivers.size == group.receivers.size
+    and phases.accepts_everyone(result) == @accepts_everyone(group)
 
   var callers = List<Token>()
   for caller in group.callers { callers.push(@presented(caller)) }
-  asked = Set.of(callers + also).keys()
+  asked = Set.of(callers + rotation.old_tokens + [rotation.new_token]).keys()
   Holdings {
     callers,
     receivers: group.receivers.map(receiver => Receiver {
@@ -91,28 +136,15 @@ pub fn Census.holdings(self, group: Group, also: [Token] = []) -> Holdings {
   }
 }
 
-pub spec fn accepts_everyone(census: Census, group: Group) -> Bool {
-  every caller in group.callers {
-    census.settings.get(caller.place) is some(:found([token], _))
-      and every receiver in group.receivers {
-        census.settings.get(receiver.place) is some(:found(_, listed)) and listed.has(token)
-      }
-  }
-}
-
-fn Census.tokens(self, service: Service) -> [Token] {
-  match @settings.get(service.place) else panic("the service isn't in this map") {
-    :found(tokens, _) => tokens
-    :refused(reason) => fail service.problem(reason)
-  }
+fn Census.setting(self, service: Service) -> read Setting {
+  @settings.get(service.place) else panic("the service isn't in this map")
 }
 
 fn Census.presented(self, caller: Service) -> Token {
-  claim if succeeds {
-    @settings.get(caller.place) is some(:found([token], _)) and token == result
-  }
+  claim @settings.get(caller.place) is some(:found([token], _)) and token == result
 
-  settings_file.only_token(caller, @tokens(caller))
+  :found([token], _) = @setting(caller) else panic("the group hasn't been checked")
+  token
 }
 
 fn Census.lists(self, receiver: Service, token: Token) -> Bool {

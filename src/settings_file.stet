@@ -17,6 +17,9 @@ pub type SettingsFile {
   owner: Int,
 }
 
+// Why a file can't be used. The reason doesn't name it.
+pub data Refusal { reason: Text }
+
 // What a save does to a setting.
 pub type Change =
   | set(tokens: List<Token>)
@@ -52,15 +55,17 @@ pub fn read(service: Service) -> SettingsFile {
   path = service.place.path()
   {
     metadata = file_details.metadata(path, false) else fail io.error(path, :missing)
-    if metadata.kind is not :file { fail service.problem("it isn't a regular file") }
+    if metadata.kind is not :file { fail Refusal { reason: "it isn't a regular file" } }
 
     // A save's temporary file gets these same permissions.
     if (metadata.mode & others_read_or_write) != 0 {
-      fail service.problem("every user may read or write it (try chmod o-rw)")
+      fail Refusal { reason: "every user may read or write it (try chmod o-rw)" }
     }
 
     if metadata.links > 1 {
-      fail service.problem("it has another hard link, which a save would leave with the old token")
+      fail Refusal {
+        reason: "it has another hard link, which a save would leave with the old token",
+      }
     }
 
     snapshot = file_changes.snapshot(path)
@@ -69,9 +74,9 @@ pub fn read(service: Service) -> SettingsFile {
     SettingsFile { service, tokens, snapshot, owner: metadata.user }
   } catch e {
     fail match e {
-      io.Error(error) => service.problem("{error.reason}")
-      syntax.Flaw(flaw) => service.problem(flaw.message)
-      Problem(other) => other
+      io.Error(error) => Refusal { reason: "{error.reason}" }
+      syntax.Flaw(flaw) => Refusal { reason: flaw.message }
+      Refusal(refusal) => refusal
     }
   }
 }
@@ -81,14 +86,12 @@ pub fn SettingsFile.presented(self) -> Token {
   claim succeeds == (@tokens.size == 1)
   claim if succeeds { @tokens == [result] }
 
-  only_token(@service, @tokens)
+  [token] = @tokens else fail not_one_token(@service, @tokens.size)
+  token
 }
 
-pub fn only_token(caller: Service, tokens: [Token]) -> Token {
-  [token] =
-    tokens else fail caller.problem("a caller should hold one token, and it has {tokens.size}")
-
-  token
+pub fn not_one_token(caller: Service, count: Size) -> Problem {
+  caller.problem("a caller should hold one token, and it has {count}")
 }
 
 // The blanks around the token in a caller's file.

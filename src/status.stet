@@ -4,10 +4,7 @@ import ./census { Census }
 import ./journal { Journal }
 import ./problem { Problem }
 import ./report
-import ./survey
 import ./token_map { Group, TokenMap }
-import ./phases { Holdings, Rotation }
-import ./reversal
 
 type Finding = well | needs_attention(lines: List<Text>) | unreadable(Problem)
 
@@ -39,10 +36,10 @@ fn examine_all(map: TokenMap, held: read Journal?) -> Map<Text, Finding> {
     last Census.of(from) returned taken and identical(from, map) and identical(given, taken)
   }
 
-  files = Census.of(map)
+  census = Census.of(map)
   var findings = Map<Text, Finding>()
   for group in map.groups {
-    findings[group.name] = examine(files, group, held) catch problem { :unreadable(problem) }
+    findings[group.name] = examine(census, group, held) catch problem { :unreadable(problem) }
   }
 
   // If a token was renamed in the middle of a rotation, its old value may still be accepted.
@@ -56,34 +53,25 @@ fn examine_all(map: TokenMap, held: read Journal?) -> Map<Text, Finding> {
   findings
 }
 
-fn examine(files: Census, group: Group, held: read Journal?) -> Finding {
+fn examine(census: Census, group: Group, held: read Journal?) -> Finding {
   // All is well just if every caller is accepted, and no rotation is unfinished.
   claim if succeeds {
     (result is :well)
-      == (census.accepts_everyone(files, group)
+      == (census.accepts_everyone(group)
         and (held is none or Journal.unfinished(name: group.name) returned none))
   }
 
-  files.check(group)
-  var lines = files.holdings(group).lockouts().map(((caller, receiver)) => {
-    survey.describe_lockout(group.callers[caller], group.receivers[receiver])
-  })
-
+  census.check(group)
+  var lines = census.lockouts(group)
   if held is some(opened) and opened.unfinished(group.name) is some(rotation) {
     if lines.is_empty() { lines.push(all_accepted) }
     if rotation.is_undoing {
       lines.push("an undo stopped")
     } else {
-      holdings = files.holdings(group, rotation.old_tokens + [rotation.new_token])
-      lines.push("a rotation stopped at {rotation.phase(holdings).title}")
-      if can_undo(rotation, group, holdings) { lines.push("it can still be undone") }
+      lines.push("a rotation stopped at {census.phase(group, rotation).title}")
+      if census.can_undo(group, rotation) { lines.push("it can still be undone") }
     }
   }
 
   if lines.is_empty() { :well } else { :needs_attention(lines) }
-}
-
-fn can_undo(rotation: Rotation, group: Group, holdings: Holdings) -> Bool {
-  _ = reversal.plan(rotation, group.callers, holdings) catch _ { return false }
-  true
 }

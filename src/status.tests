@@ -6,6 +6,8 @@ import server/scenarios {
 import ./helpers { entry, map_of, one_token, rotate_billing, undo_billing }
 import ./host { link, on_host, set_mode, text_of, write_private }
 import ./machine { stop_at, with_services }
+import ./phases { Rotation }
+import ./reversal
 import ./survey
 
 with scenarios

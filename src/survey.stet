@@ -48,13 +48,17 @@ pub fn inspect(map: TokenMap, group: Group) -> Survey {
 fn read_all(services: [Service]) -> List<SettingsFile> {
   claim if succeeds { are_files_of(result, services) and were_read(result) }
 
-  services.map(service => settings_file.read(service))
+  services.map(service => read_file(service))
 }
 
 fn read_presented(callers: [Service]) -> List<Token> {
   claim if succeeds { are_tokens_of(result, callers) }
 
-  callers.map(caller => settings_file.read(caller).presented())
+  callers.map(caller => read_file(caller).presented())
+}
+
+fn read_file(service: Service) -> SettingsFile {
+  settings_file.read(service) catch refusal { fail service.problem(refusal.reason) }
 }
 
 spec fn are_presented_by(tokens: [Token], files: [SettingsFile]) -> Bool {
