@@ -220,38 +220,48 @@ fn read_lines(contents: [u8]) -> List<Token> {
   tokens
 }
 
-// The tokens that stay keep their lines, and new ones go where the last token was.
+// The tokens that stay keep their lines, and new ones go where the last token was. If the last line
+// had no ending, then whichever line comes last has none.
 fn write_lines(contents: [u8], tokens: [Token]) -> List<u8> {
   ending = if contents.contains("\r\n") { "\r\n" } else { "\n" }
-  var edited = List<u8>(), kept = 0, insert_at = 0, was_dropped = false
-  padded = concat([contents, ending.trim_suffix("\n")])  // So the last line ends as the others do.
-  for line in padded.split('\n') {
+
+  // The last line is what follows the last line feed, and so it's usually empty.
+  var ended_lines = contents.split('\n').list()
+  last_line = ended_lines.pop() else panic("a split has at least one part")
+
+  var edited = List<u8>(), kept = 0, insert_at = 0
+  for line in ended_lines {
     found = Token.parse(line.trim())
-    was_dropped = found is not none and tokens.get(kept) != found
-    if was_dropped {
-      insert_at = edited.size
-      continue
+    is_kept_token = found is not none and tokens.get(kept) == found
+    if found is none or is_kept_token {
+      edited.extend(line)
+      edited.push('\n')
     }
 
-    if found is not none { kept += 1 }
-    edited.extend(line)
-    edited.push('\n')
+    if is_kept_token { kept += 1 }
     if found is not none { insert_at = edited.size }
   }
 
-  added = tokens[kept..].map(token => "{token.expose()}{ending}").join("")
-  var whole = concat([edited[..insert_at], added, edited[insert_at..]])
-
-  // Every line was given an ending above, though the last had none.
-  _ = whole.pop()
-
-  // A carriage return stays if it ended the file, either now or before its last token was added.
-  has_lost_last_line = was_dropped and added.is_empty()
-  if whole.ends_with("\r")
-      and ending == "\r\n"
-      and (whole.contains("\r\n") or not has_lost_last_line) {
-    _ = whole.pop()
+  rest = tokens[kept..]
+  match Token.parse(last_line.trim()) {
+    // It isn't a token, so it stays last.
+    none => {
+      added = rest.map(token => "{token.expose()}{ending}").join("")
+      concat([edited[..insert_at], added, edited[insert_at..], last_line])
+    }
+    // It stays, and only gets an ending if a new token follows it.
+    some(last) if rest.first() == last =>
+      concat([edited, last_line, rest[1..].map(token => "{ending}{token.expose()}").join("")])
+    // It's dropped, so the line before it comes last.
+    some(_) if rest.is_empty() => without_last_ending(edited)
+    // New tokens take its place.
+    some(_) => concat([edited, rest.map(token => token.expose()).join(ending)])
   }
+}
 
-  whole
+// A carriage return only counts as part of that ending if another line ends with CR LF. Otherwise
+// it may have ended the file before a token was added after it, and an undo has to leave it there.
+fn without_last_ending(lines: [u8]) -> List<u8> {
+  text = lines.strip_suffix("\n") else lines
+  if text.contains("\r\n") { text.strip_suffix("\r") else text } else { text }
 }

@@ -108,6 +108,19 @@ test "a file of tokens keeps its comments and its line endings" {
   expect rewritten("# one\na\n# two\nb\n# end\n", none, "b c") == "# one\n# two\nb\nc\n# end\n"
 }
 
+test "if the last line has no ending, then whichever line comes last has none" {
+  expect rewritten("a\r\n# end", none, "a b") == "a\r\nb\r\n# end"
+  expect rewritten("a\r\nb", none, "b") == "b"
+  expect rewritten("a\r\nb", none, "a c d") == "a\r\nc\r\nd"
+  expect rewritten("a\nb", none, "a") == "a"
+  expect rewritten("a\r\nb\r\nc", none, "a b") == "a\r\nb"
+}
+
+test "a carriage return that ended the file is still there when an added token goes" {
+  expect rewritten("a\r", none, "a b") == "a\r\nb"
+  expect rewritten("a\r\nb", none, "a") == "a\r"
+}
+
 test "a file of settings isn't taken for a file of tokens" {
   expect read("K=a\n", none) fails :bad_line
 }
